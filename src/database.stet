@@ -1,0 +1,45 @@
+// The tables.
+import server/db
+import server/idempotency_sql
+import server/jobs_sql
+
+pub type Migrations {}
+
+// At startup the server runs any of these that it hasn't run before. To change a table, add a step
+// at the end, and never edit one that has run.
+pub Migrations is db.Schema {
+  steps = [
+    db.app_id("fba4196991c30d17"),
+    idempotency_sql.create_table,
+    jobs_sql.create_calls_table,
+    db.step(
+      "create_account",
+      """
+        create table account (
+          id bigserial primary key,
+          name text not null,
+          role text not null,
+          token_hash bytea unique);
+        insert into account (name, role) values ('admin', 'staff')
+        """,
+    ),
+    db.step(
+      "create_repeater",
+      """
+        create table repeater (
+          id bigserial primary key,
+          band text,
+          output_hz bigint not null,
+          input_hz bigint not null,
+          offset_hz bigint not null,
+          split boolean not null,
+          tone text,
+          location text not null,
+          county text not null,
+          mode text not null,
+          status text not null,
+          constraint input_is_output_plus_offset check (input_hz = output_hz + offset_hz))
+        """,
+    ),
+  ]
+}
