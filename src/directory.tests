@@ -13,3 +13,10 @@ test "the database only stores an input that is the output plus the offset" {
     expect add_member("ann").get("/repeaters").int_at("items.0.offset_hz") == -600_000
   })
 }
+
+test "members can read the band plan" {
+  with_server(() => {
+    expect add_member("ann").get("/band-plan").json_at("6")
+      == `{"band":"2m","low_hz":147000000,"high_hz":147390000,"offset_hz":600000}`
+  })
+}
