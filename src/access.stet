@@ -60,3 +60,8 @@ pub Repeaters is row_ids.Table {
 
 // Every member sees the whole directory.
 pub fn repeaters(_: SignedIn<Text>) -> sql.Rows<Repeaters> { Repeaters.rows().read_only() }
+
+// Any member may edit any entry. package.stet lets only edits.stet call this.
+pub fn editable_repeaters(_: SignedIn<Text>) -> sql.Writable<Repeaters, sql.Everyone> {
+  Repeaters.rows()
+}

@@ -1,17 +1,52 @@
 // The routes that read and edit the directory.
-import server/db { Page }
-import server/http { SignedIn }
+import error
+import server/db { Page, Tx }
+import server/http { Created, SignedIn }
 import server/owned
 import server/verbs { Verbs }
 import ./access
+import ./approval { Approved }
 import ./band_plan
-import ./repeater { Repeater }
+import ./edits
+import ./repeater { Details, Repeater }
 
 pub fn add_routes(edit router: http.Router<Text>) {
   router.read("GET /band-plan", (_: SignedIn<Text>) => band_plan.published())
   router.read("GET /repeaters", list)
+  router.read("GET /repeaters/:id", show)
+  router.change("POST /repeaters", add)
 }
 
 fn list(member: SignedIn<Text>, paging: owned.Wanted<100>) -> Page<Repeater> {
   db.page<Repeater>(access.repeaters(member), "id", paging.page())
+}
+
+fn show(member: SignedIn<Text>, id: Int) -> Repeater {
+  error.found(db.find<Repeater>(access.repeaters(member), id))
+}
+
+fn add(member: SignedIn<Text>, edit tx: Tx, details: Details) -> Created<Repeater> {
+  Created(edits.add(edit tx, member, approve(details)))
+}
+
+fn approve(details: Details) -> Approved {
+  approval.approve(details) catch refusal {
+    fail match refusal {
+      :no_segment => error.new(
+        422,
+        "No segment of the band plan holds that output. Correct it, or mark the entry split.",
+        code: "no_segment",
+      )
+      :nonstandard_offset(segment) => error.new(
+        422,
+        "The standard offset there is {segment.offset_hz} Hz. Use it, or mark the entry split.",
+        code: "nonstandard_offset",
+      )
+      :impossible_input => error.new(
+        422,
+        "The output plus the offset isn't a radio frequency.",
+        code: "impossible_input",
+      )
+    }
+  }
 }

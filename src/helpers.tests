@@ -26,6 +26,15 @@ pub fn add_member(name: Str) -> TestClient {
   with_token(name, admin().post("/accounts/{id}/token", "").text_at("token"))
 }
 
+// The bodies of two entries that fit the band plan.
+pub const mount_tom: Str = """
+  \{"output_hz":146940000,"offset_hz":-600000,"tone":"88.5","location":"Mount Tom","county":"North","mode":"fm"}
+  """
+
+pub const harbor: Str = """
+  \{"output_hz":442100000,"offset_hz":5000000,"location":"Harbor Light","county":"Coast","mode":"dmr"}
+  """
+
 // Sends a statement straight to the scene's database, as another program could.
 pub fn send_sql(statement: sql.Statement) {
   with db.Pool = db.new_pool(), db.Db = test_db.of_scene() { _ = db.execute(statement) }
