@@ -15,6 +15,7 @@ pub fn add_routes(edit router: http.Router<Text>) {
   router.read("GET /repeaters", list)
   router.read("GET /repeaters/:id", show)
   router.change("POST /repeaters", add)
+  router.change("PATCH /repeaters/:id", update)
 }
 
 fn list(member: SignedIn<Text>, paging: owned.Wanted<100>) -> Page<Repeater> {
@@ -27,6 +28,12 @@ fn show(member: SignedIn<Text>, id: Int) -> Repeater {
 
 fn add(member: SignedIn<Text>, edit tx: Tx, details: Details) -> Created<Repeater> {
   Created(edits.add(edit tx, member, approve(details)))
+}
+
+// The whole entry is checked again, and not only the fields that were sent.
+fn update(member: SignedIn<Text>, edit tx: Tx, id: Int, patch: http.Patch<Details>) -> Repeater {
+  before = error.found(tx.find<Repeater>(access.repeaters(member), id))
+  edits.update(edit tx, member, before, approve(patch.applied_to(before.details())))
 }
 
 fn approve(details: Details) -> Approved {

@@ -1,5 +1,6 @@
+import tasks
 import server/scenarios
-import ./helpers { add_member, mount_tom, send_sql, with_server }
+import ./helpers { add_member, harbor, mount_tom, send_sql, with_server }
 
 with scenarios
 
@@ -65,5 +66,52 @@ test "a malformed entry gets 400" {
     ] {
       expect ann.post("/repeaters", mount_tom.replace(good, bad)).status() == 400
     }
+  })
+}
+
+test "any member can edit an entry, and its input and band follow" {
+  with_server(() => {
+    (ann, bo) = (add_member("ann"), add_member("bo"))
+    _ = ann.post("/repeaters", mount_tom)
+    other = ann.post("/repeaters", harbor)
+    moved = bo.patch("/repeaters/1", `{"output_hz":447000000,"offset_hz":-5000000,"tone":null}`)
+    expect moved.body
+      == `{"id":1,"band":"70cm","output_hz":447000000,"input_hz":442000000,`
+        + `"offset_hz":-5000000,"split":false,"tone":null,"location":"Mount Tom","county":"North",`
+        + `"mode":"fm","status":"on_air"}`
+    expect ann.get("/repeaters/1").body == moved.body and ann.get("/repeaters/2").body == other.body
+    expect bo.patch("/repeaters/3", `{"status":"off_air"}`).status() == 404
+  })
+}
+
+test "an edit can't leave an entry outside the band plan" {
+  with_server(() => {
+    ann = add_member("ann")
+    added = ann.post("/repeaters", mount_tom)
+    expect ann.patch("/repeaters/1", `{"output_hz":147060000}`).status() == 422
+    expect ann.patch("/repeaters/1", `{"offset_hz":1000000}`).status() == 422
+    expect ann.get("/repeaters/1").body == added.body
+
+    expect ann.patch("/repeaters/1", `{"offset_hz":1000000,"split":true}`).status() == 200
+    expect ann.patch("/repeaters/1", `{"status":"off_air"}`).json_at("split") == "true"
+    expect ann.patch("/repeaters/1", `{"split":false}`).status() == 422
+  })
+}
+
+test "two edits at once can't break the band plan together" {
+  with_server(() => {
+    members = [add_member("ann"), add_member("bo")]
+    _ = members[0].post("/repeaters", mount_tom.replace("-600000", `-600000,"split":true`))
+
+    // Either is fine alone.
+    patches = [`{"split":false}`, `{"offset_hz":1000000}`]
+    statuses = simulate(only: [], () => {
+      tasks.map_index(2, i => members[i].patch("/repeaters/1", patches[i]).status())
+    })
+
+    expect statuses.sorted() == [200, 422]
+
+    stored = members[0].get("/repeaters/1")
+    expect (stored.json_at("split") == "true") == (stored.int_at("offset_hz") == 1_000_000)
   })
 }

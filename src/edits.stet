@@ -17,3 +17,16 @@ pub fn add(edit tx: Tx, member: SignedIn<Text>, entry: Approved) -> Repeater {
     returning *
     """))
 }
+
+// `before` is the entry as this transaction read it.
+pub fn update(edit tx: Tx, member: SignedIn<Text>, before: Repeater, entry: Approved) -> Repeater {
+  new = entry.details
+  row.required(tx.execute_one<Repeater>("""
+    update {access.editable_repeaters(member)} set
+      band = {entry.band}, output_hz = {new.output_hz}, input_hz = {entry.input_hz},
+      offset_hz = {new.offset_hz}, split = {new.split}, tone = {new.tone},
+      location = {new.location}, county = {new.county}, mode = {new.mode}, status = {new.status}
+    where id = {before.id}
+    returning *
+    """))
+}

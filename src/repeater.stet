@@ -28,16 +28,29 @@ pub data Details is Json {
 pub data Repeater {
   id: Id<Repeaters>,
   band: Text?,
-  output_hz: Int,
-  input_hz: Int,
-  offset_hz: Int,
+  output_hz: Frequency,
+  input_hz: Frequency,
+  offset_hz: Offset,
   split: Bool,
-  tone: Text?,
-  location: Text,
-  county: Text,
+  tone: Line?,
+  location: Line,
+  county: Line,
   mode: Mode,
   status: Status,
 }
 
 pub Repeater is Json { writes_null = true }
 pub Repeater is Row
+
+pub fn Repeater.details(self) -> Details {
+  Details {
+    output_hz: @output_hz,
+    offset_hz: @offset_hz,
+    split: @split,
+    tone: @tone,
+    location: @location,
+    county: @county,
+    mode: @mode,
+    status: @status,
+  }
+}
