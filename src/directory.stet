@@ -1,5 +1,6 @@
 // The routes that read and edit the directory.
 import error
+import filters
 import server/db { Page, Tx }
 import server/http { Created, SignedIn }
 import server/owned
@@ -9,6 +10,7 @@ import ./approval { Approved }
 import ./band_plan
 import ./edits
 import ./repeater { Details, Repeater }
+import ./search { SearchText }
 
 pub fn add_routes(edit router: http.Router<Text>) {
   router.read("GET /band-plan", (_: SignedIn<Text>) => band_plan.published())
@@ -18,8 +20,11 @@ pub fn add_routes(edit router: http.Router<Text>) {
   router.change("PATCH /repeaters/:id", update)
 }
 
-fn list(member: SignedIn<Text>, paging: owned.Wanted<100>) -> Page<Repeater> {
-  db.page<Repeater>(access.repeaters(member), "id", paging.page())
+data Listing is http.Query { filter: SearchText? = none, sort: Text = "" }
+
+fn list(member: SignedIn<Text>, listing: Listing, paging: owned.Wanted<100>) -> Page<Repeater> {
+  search.parse(listing.filter else "true")
+    .query(access.repeaters(member), filters.parse_sort(listing.sort)).page<Repeater>(paging.page())
 }
 
 fn show(member: SignedIn<Text>, id: Int) -> Repeater {

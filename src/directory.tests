@@ -1,6 +1,10 @@
+import json
 import tasks
 import server/scenarios
+import ./fields
 import ./helpers { add_member, harbor, mount_tom, send_sql, with_server }
+import ./repeater { Repeater }
+import ./search
 
 with scenarios
 
@@ -113,5 +117,62 @@ test "two edits at once can't break the band plan together" {
 
     stored = members[0].get("/repeaters/1")
     expect (stored.json_at("split") == "true") == (stored.int_at("offset_hz") == 1_000_000)
+  })
+}
+
+fn listed(client: scenarios.TestClient, filter: Str, sort: Str = "") -> List<Repeater> {
+  reply = client.get("/repeaters?filter={filter.percent_encode()}&sort={sort}")
+  json.parse(reply.body).at("items").decode<List<Repeater>>()
+}
+
+test "a search finds the same entries in SQL as it does in memory" {
+  with_server(() => {
+    ann = add_member("ann")
+    outside = mount_tom.replace("146940000", `70400000,"split":true,"status":"off_air"`)
+    for body in [mount_tom, harbor, outside.replace("North", "Île")] {
+      _ = ann.post("/repeaters", body)
+    }
+
+    entries = listed(ann, "")
+    cases: List<(Str, List<Int>)> = [
+      (`band = "70cm" and mode = "dmr" and county in ("North", "Coast")`, [2]),
+      (`id != 2`, [1, 3]),
+      (`band = null`, [3]),
+      (`band != "2m"`, [2, 3]),
+      (`output_hz > 146940000`, [2]),
+      (`input_hz = 146340000`, [1]),
+      (`input_hz > output_hz`, [2]),
+      (`offset_hz < -599999.5`, [1, 3]),
+      (`split`, [3]),
+      (`tone not in ("88.5")`, [2]),
+      (`tone < "9"`, [1, 3]),
+      (`location contains "TOM"`, [1, 3]),
+      (`location like "h_rbor%"`, [2]),
+      (`county = "north"`, []),
+      (`county > "Z"`, [3]),
+      (`county starts_with "î"`, []),
+      (`mode = "fm" and not status = "off_air"`, [1]),
+    ]
+    for (text, ids) in cases {
+      expect listed(ann, text).map(entry => entry.id.value) == ids
+      parsed = search.parse(text)
+      for entry in entries {
+        expect parsed.filter.matches(fields.record_of(entry)) == ids.has(entry.id.value)
+      }
+    }
+  })
+}
+
+test "a list can be sorted and paged, and a bad filter gets 400" {
+  with_server(() => {
+    ann = add_member("ann")
+    for body in [mount_tom, harbor] { _ = ann.post("/repeaters", body) }
+    expect listed(ann, "", sort: "-output_hz").map(entry => entry.id.value) == [2, 1]
+    next = ann.get("/repeaters?limit=1").text_at("next")
+    expect ann.get("/repeaters?after={next}").int_at("items.0.id") == 2
+
+    expect ann.get("/repeaters?filter=power").text_at("field") == "power"
+    expect ann.get("/repeaters?filter=tone%3D88.5").status() == 400
+    expect ann.get("/repeaters?sort=power").status() == 400
   })
 }

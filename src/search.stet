@@ -1,0 +1,46 @@
+// A search of the directory, such as `band = "70cm" and county in ("North", "Coast")`.
+import error
+import filters { Filter, Record }
+import sql
+import server/db_query
+import ./access { Repeaters }
+import ./fields { Field }
+
+pub type SearchText = Text where 1 <= it.char_count() <= 2_000
+
+pub type Search { pub readonly filter: Filter }
+  // It names nothing but the directory's own fields.
+  claim @filter.paths() is some(paths) and paths.all(path => is_field(path))
+
+fn is_field(path: [Text]) -> Bool {
+  claim result == (path.size == 1 and any field: Field { field.name == path[0] })
+
+  path is [name] and Field.from_name(name) is not none
+}
+
+// Fails with a 400 that says what's wrong.
+pub fn parse(text: Str) -> Search { of_filter(filters.parse(text)) }
+
+fn of_filter(take filter: Filter) -> Search {
+  claim succeeds == ((old filter).paths() is some(paths) and paths.all(path => is_field(path)))
+
+  paths =
+    filter.paths() else fail error.bad_request("The search is nested too deeply, or has a stray ^.")
+  if paths.first_where(path => not is_field(path)) is some(unknown) {
+    fail error.with_field(
+      error.bad_request("isn't a field of the directory", code: "unknown_field"),
+      unknown.join("."),
+    )
+  }
+
+  Search { filter }
+}
+
+pub fn Search.matches(self, entry: Record) -> Bool { @filter.matches(entry) == true }
+
+// Fails with 400 if the search compares values of different kinds, or is too large to run.
+pub fn Search.query(self, rows: sql.Rows<Repeaters>, sort: [filters.Sort] = []) -> db_query.Query {
+  db_query.build("repeaters", @filter, sort, _ => {
+    db_query.table(copy rows, Field.all.map(field => field.column()), rule: filters.everything())
+  })
+}
