@@ -41,5 +41,7 @@ pub Migrations is db.Schema {
           constraint input_is_output_plus_offset check (input_hz = output_hz + offset_hz))
         """,
     ),
+    // Only the first account, which is the admin's, starts without one.
+    db.step("add_account_email", "alter table account add column email text"),
   ]
 }

@@ -21,7 +21,11 @@ fn with_token(name: Str, token: Str) -> TestClient {
 pub fn admin() -> TestClient { with_token("admin", admin_token) }
 
 pub fn add_member(name: Str) -> TestClient {
-  body = json.object().put("name", name).put("role", "member").finish()
+  body = json.object()
+    .put("name", name)
+    .put("email", "{name}@example.com")
+    .put("role", "member")
+    .finish()
   id = admin().post("/accounts", body).int_at("id")
   with_token(name, admin().post("/accounts/{id}/token", "").text_at("token"))
 }
