@@ -50,6 +50,10 @@ pub fn accounts_for_staff(staff: Staff<Text>) -> sql.Writable<Accounts, sql.Ever
   Accounts.whole().for_staff(staff)
 }
 
+pub fn own_account(member: SignedIn<Text>) -> sql.Rows<Accounts> {
+  Accounts.readable(member.owner())
+}
+
 pub type Repeaters {}
 Repeaters is tables.Shared { name = "repeater" }
 
@@ -64,4 +68,21 @@ pub fn repeaters(_: SignedIn<Text>) -> sql.Rows<Repeaters> { Repeaters.rows().re
 // Any member may edit any entry. package.stet lets only edits.stet call this.
 pub fn editable_repeaters(_: SignedIn<Text>) -> sql.Writable<Repeaters, sql.Everyone> {
   Repeaters.rows()
+}
+
+pub type Searches {}
+
+Searches is tables.OfMember {
+  name = "saved_search"
+  member_column = "member_id"
+  fixed = ["filter"]
+}
+
+pub Searches is row_ids.Table {
+  Key = Int
+  fn column() -> row_ids.Column { Searches.whole().ids_in("id") }
+}
+
+pub fn own_searches(member: SignedIn<Text>) -> sql.Writable<Searches> {
+  Searches.writable(member.owner())
 }

@@ -43,5 +43,16 @@ pub Migrations is db.Schema {
     ),
     // Only the first account, which is the admin's, starts without one.
     db.step("add_account_email", "alter table account add column email text"),
+    db.step(
+      "create_saved_search",
+      """
+        create table saved_search (
+          id bigserial primary key,
+          member_id bigint not null references account on delete cascade,
+          name text not null,
+          filter text not null);
+        create index saved_search_by_member on saved_search (member_id, id)
+        """,
+    ),
   ]
 }

@@ -3,7 +3,7 @@
 import json
 import sql
 import server/db { Schema }
-import server/scenarios { TestClient, as_user }
+import server/scenarios { Reply, TestClient, as_user }
 import server/test_db
 import ./database
 import ./main
@@ -28,6 +28,10 @@ pub fn add_member(name: Str) -> TestClient {
     .finish()
   id = admin().post("/accounts", body).int_at("id")
   with_token(name, admin().post("/accounts/{id}/token", "").text_at("token"))
+}
+
+pub fn save_search(member: TestClient, filter: Str, name: Str = "My search") -> Reply {
+  member.post("/searches", json.object().put("name", name).put("filter", filter).finish())
 }
 
 // The bodies of two entries that fit the band plan.

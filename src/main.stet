@@ -13,10 +13,12 @@ import ./access { Role }
 import ./accounts
 import ./database
 import ./directory
+import ./saved_searches
 
 fn add_routes(edit router: http.Router<Text>) {
   accounts.add_routes(edit router)
   directory.add_routes(edit router)
+  saved_searches.add_routes(edit router)
   router.health("/healthz", () => true)
 }
 
