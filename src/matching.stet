@@ -1,0 +1,42 @@
+// Decides whom a change concerns.
+import filters { Record }
+import ./search { Search }
+
+// A saved search, parsed.
+pub data Watch { search_id: Int, member_id: Int, search: Search }
+
+// `before` is none for an entry that has just been added.
+spec fn matched(watch: Watch, before: Record?, after: Record) -> Bool {
+  watch.search.filter.matches(after) == true
+    or (before is some(earlier) and watch.search.filter.matches(earlier) == true)
+}
+
+// Returns the members to alert, each with the ids of their searches that matched. They're a Map's
+// keys, so nobody is there twice.
+pub fn members_to_alert(watches: [Watch], before: Record?, after: Record) -> Map<Int, List<Int>> {
+  claim every member_id: Int {
+    result.has(member_id) == any watch in watches {
+      watch.member_id == member_id and matched(watch, before, after)
+    }
+  }
+
+  // Nobody is told that another member's search matched, or one of their own that didn't.
+  claim every member_id, search_ids in result {
+    every search_id in search_ids {
+      any watch in watches {
+        watch.search_id == search_id
+          and watch.member_id == member_id
+          and matched(watch, before, after)
+      }
+    }
+  }
+
+  var members = Map<Int, List<Int>>()
+  for watch in watches {
+    if watch.search.matches(after) or (before is some(earlier) and watch.search.matches(earlier)) {
+      members.get_or_insert(watch.member_id, []).push(watch.search_id)
+    }
+  }
+
+  members
+}
