@@ -8,4 +8,5 @@ limits src/main.stet
   // One file says which rows a statement can reach. Plain SQL can reach any (stet doc POSTGRES).
   only src/access may use server/tables
   only src/edits may use src/access.editable_repeaters
+  only src/fan_out may use src/access.searches_for_job, src/access.alerts_for_job
   nobody may use db.unchecked

@@ -5,7 +5,9 @@ import json { Json }
 import keys
 import sql { Row }
 import server/auth
+import server/db { Tx }
 import server/http { MaybeStaff, SignedIn, Staff }
+import server/row
 import server/row_ids { Id }
 import server/tables
 
@@ -86,3 +88,34 @@ pub Searches is row_ids.Table {
 pub fn own_searches(member: SignedIn<Text>) -> sql.Writable<Searches> {
   Searches.writable(member.owner())
 }
+
+// It's 0 if nobody has a search.
+pub fn last_search_id(edit tx: Tx) -> Int {
+  row.required(tx.one<Int>("select coalesce(max(id), 0) from {searches_for_job()}"))
+}
+
+// These are as public as the directory itself.
+pub type Changes {}
+
+Changes is tables.Shared {
+  name = "repeater_change"
+  fixed = ["before", "after", "last_search_id"]
+}
+
+pub fn changes() -> sql.Writable<Changes, sql.Everyone> { Changes.rows() }
+
+pub type Alerts {}
+
+Alerts is tables.OfMember {
+  name = "alert"
+  member_column = "member_id"
+}
+
+pub fn own_alerts(member: SignedIn<Text>) -> sql.Rows<Alerts> { Alerts.readable(member.owner()) }
+
+// ## Background work
+// These have everyone's rows, with no caller. package.stet lets only the jobs call them.
+
+pub fn searches_for_job() -> sql.Rows<Searches> { Searches.whole().shared().read_only() }
+
+pub fn alerts_for_job() -> sql.Writable<Alerts, sql.Everyone> { Alerts.whole().shared() }

@@ -54,5 +54,21 @@ pub Migrations is db.Schema {
         create index saved_search_by_member on saved_search (member_id, id)
         """,
     ),
+    db.step(
+      "create_alert",
+      """
+        create table repeater_change (
+          id bigserial primary key,
+          made_at timestamptz not null default now(),
+          before jsonb,
+          after jsonb not null,
+          last_search_id bigint not null);
+        create table alert (
+          member_id bigint not null references account on delete cascade,
+          change_id bigint not null references repeater_change,
+          search_ids bigint[] not null,
+          constraint alerted_once primary key (member_id, change_id))
+        """,
+    ),
   ]
 }

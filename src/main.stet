@@ -11,14 +11,18 @@ import server/db { Db, Tx }
 import server/http
 import ./access { Role }
 import ./accounts
+import ./alerts
 import ./database
 import ./directory
+import ./fan_out
 import ./saved_searches
 
 fn add_routes(edit router: http.Router<Text>) {
   accounts.add_routes(edit router)
   directory.add_routes(edit router)
   saved_searches.add_routes(edit router)
+  alerts.add_routes(edit router)
+  router.background(fan_out.run)
   router.health("/healthz", () => true)
 }
 

@@ -24,7 +24,8 @@ pub data Details is Json {
   status: Status = :on_air,
 }
 
-// An entry as it's stored and shown.
+// An entry as it's stored and shown. Each change keeps copies as JSON, so a new field needs a
+// default.
 pub data Repeater {
   id: Id<Repeaters>,
   band: Text?,
@@ -39,7 +40,11 @@ pub data Repeater {
   status: Status,
 }
 
-pub Repeater is Json { writes_null = true }
+pub Repeater is Json {
+  writes_null = true
+  is_saved = true
+}
+
 pub Repeater is Row
 
 pub fn Repeater.details(self) -> Details {
