@@ -1,0 +1,52 @@
+import json { AsText }
+
+const on_air: Str = `{"id":7,"band":"2m","output_hz":146940000,"input_hz":146340000,"offset_hz":-600000,"split":false,"tone":"88.5","location":"Mount Tom","county":"North","mode":"fm","status":"on_air"}`
+
+fn change_of(before: Str?, after: Str) -> Change {
+  Change {
+    id: 1,
+    made_at: Moment.from_seconds(1_800_000_000),
+    before: if before is some(text) { AsText(json.decode<Repeater>(text)) } else { none },
+    after: AsText(json.decode<Repeater>(after)),
+    last_search_id: 1,
+  }
+}
+
+test "the subject says what happened" {
+  off_air = on_air.replace("on_air", "off_air")
+  expect subject(change_of(none, on_air)) == "Repeater added: 146.940 MHz at Mount Tom"
+  expect subject(change_of(on_air, off_air)).starts_with("Repeater taken off the air: ")
+  expect subject(change_of(off_air, on_air)).starts_with("Repeater changed: ")
+  expect subject(change_of(off_air, off_air.replace("88.5", "100.0")))
+    .starts_with("Repeater changed: ")
+}
+
+test "the body has the whole entry, what changed, and the searches that matched" {
+  after = on_air.replace(`"88.5"`, "null").replace("on_air", "off_air")
+  expect body(change_of(on_air, after), ["Home", "2m FM"]) == """
+    A repeater was taken off the air on Fri, 15 Jan 2027 08:00:00 GMT.
+
+    Entry: 7
+    Band: 2m
+    Output: 146.940 MHz
+    Input: 146.340 MHz
+    Offset: -0.600 MHz
+    Split: no
+    Tone: none (was 88.5)
+    Location: Mount Tom
+    County: North
+    Mode: fm
+    Status: off air (was on air)
+
+    It matched these saved searches of yours, before or after the change:
+    - Home
+    - 2m FM
+
+    To stop these emails, delete those searches.
+
+    """
+}
+
+expect megahertz(927_012_500) == "927.0125 MHz"
+expect megahertz(5_000_000) == "5.000 MHz"
+expect megahertz(1) == "0.000001 MHz"
