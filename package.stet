@@ -4,9 +4,11 @@ stet 55 sha384:26ddffcae810c9e652173bd82c143449b901fbec22662ef3d37be99e9c436ea6b
 limits src/main.stet
   may listen on ($HOST or 127.0.0.1):($PORT or 8080)
   may connect to $DATABASE_URL
+  may connect to $SMTP
 
   // One file says which rows a statement can reach. Plain SQL can reach any (stet doc POSTGRES).
   only src/access may use server/tables
   only src/edits may use src/access.editable_repeaters
-  only src/fan_out may use src/access.searches_for_job, src/access.alerts_for_job
+  only src/fan_out, src/delivery may use src/access.searches_for_job, src/access.alerts_for_job
+  only src/delivery may use src/access.accounts_for_job, server/mail
   nobody may use db.unchecked

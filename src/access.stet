@@ -116,6 +116,8 @@ pub fn own_alerts(member: SignedIn<Text>) -> sql.Rows<Alerts> { Alerts.readable(
 // ## Background work
 // These have everyone's rows, with no caller. package.stet lets only the jobs call them.
 
+pub fn accounts_for_job() -> sql.Rows<Accounts> { Accounts.whole().shared().read_only() }
+
 pub fn searches_for_job() -> sql.Rows<Searches> { Searches.whole().shared().read_only() }
 
 pub fn alerts_for_job() -> sql.Writable<Alerts, sql.Everyone> { Alerts.whole().shared() }

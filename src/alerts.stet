@@ -6,6 +6,7 @@ import server/http { SignedIn }
 import server/owned
 import server/verbs { Verbs }
 import ./access
+import ./delivery { Delivery }
 import ./repeater { Repeater }
 
 pub fn add_routes(edit router: http.Router<Text>) { router.read("GET /alerts", list) }
@@ -14,6 +15,7 @@ data Alert {
   change_id: Int,
   made_at: Moment,
   search_ids: List<Int>,
+  delivery: Delivery,
   before: AsText<Repeater>?,
   after: AsText<Repeater>,
 }
@@ -23,7 +25,7 @@ Alert is Row
 
 fn list(member: SignedIn<Text>, paging: owned.Wanted<100>) -> Page<Alert> {
   alerts: sql.Rows<Alert> = """
-    select change_id, made_at, search_ids, before, after
+    select change_id, made_at, search_ids, delivery, before, after
     from {access.own_alerts(member)} join {access.changes()} on repeater_change.id = change_id
     """
   db.page<Alert>(alerts, "change_id desc", paging.page())

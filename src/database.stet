@@ -70,5 +70,9 @@ pub Migrations is db.Schema {
           constraint alerted_once primary key (member_id, change_id))
         """,
     ),
+    db.step(
+      "add_alert_delivery",
+      "alter table alert add column delivery text not null default 'waiting', add column mark text",
+    ),
   ]
 }

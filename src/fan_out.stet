@@ -6,6 +6,7 @@ import server/jobs
 import server/jobs_sql { Queue }
 import ./access
 import ./changes { Change }
+import ./delivery
 import ./fields
 import ./matching { Watch }
 import ./search
@@ -82,6 +83,7 @@ fn save(_: Text, edit tx: Tx, batch: Batch, found: Found) {
       insert into {access.alerts_for_job()} (member_id, change_id, search_ids)
       values ({member_id}, {batch.change_id}, {search_ids}::bigint[])
       """)
+    delivery.start(edit tx, member_id, batch.change_id)
   }
 
   if found.rest is some(rest) { add(edit tx, rest) }

@@ -3,7 +3,7 @@
 import json
 import sql
 import server/db { Schema }
-import server/scenarios { Reply, TestClient, as_user }
+import server/scenarios { Reply, TestClient, as_user, mail_relay_address }
 import server/test_db
 import ./database
 import ./main
@@ -11,7 +11,16 @@ import ./main
 const admin_token: Str = "the-admin-token-for-tests"
 
 pub fn with_server(scene: fn()) {
-  test_db.run(main.main, database.Migrations.steps, settings: ["ADMIN_TOKEN={admin_token}"], scene)
+  test_db.run(
+    main.main,
+    database.Migrations.steps,
+    settings: [
+      "ADMIN_TOKEN={admin_token}",
+      "SMTP={mail_relay_address("smtp")}",
+      "MAIL_FROM=alerts@example.com",
+    ],
+    scene,
+  )
 }
 
 fn with_token(name: Str, token: Str) -> TestClient {

@@ -13,16 +13,20 @@ import ./access { Role }
 import ./accounts
 import ./alerts
 import ./database
+import ./delivery { Mailer }
 import ./directory
 import ./fan_out
 import ./saved_searches
 
-fn add_routes(edit router: http.Router<Text>) {
+fn add_routes(edit router: http.Router<Text>, mailer: Mailer) {
+  from mailer
+
   accounts.add_routes(edit router)
   directory.add_routes(edit router)
   saved_searches.add_routes(edit router)
   alerts.add_routes(edit router)
   router.background(fan_out.run)
+  router.background(() => delivery.run(mailer))
   router.health("/healthz", () => true)
 }
 
@@ -40,6 +44,7 @@ fn main() {
 
   // Check the settings first, since a migration can't be undone.
   http_config.validate(host)
+  _ = Mailer.from_settings()
 
   // Transactions behave as if they ran one at a time, across all copies of the server. So what a
   // handler has checked is still true when it commits.
@@ -49,6 +54,7 @@ fn main() {
   // Up to four cores serve requests. They share what's created above, and the database's
   // connections.
   cores.each(config.core_count(port), _ => {
+    mailer = Mailer.from_settings()
     with Db = opened {
       http.serve(
         host,
@@ -56,7 +62,7 @@ fn main() {
         http_config,
         request => access.sign_in(request, admin_token),
         http.json_errors,
-        add_routes,
+        router => add_routes(edit router, mailer),
       )
     }
   })

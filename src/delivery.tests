@@ -1,0 +1,104 @@
+import server/scenarios {
+  Checkpoint, TestClient, becomes_true, checkpoint, last_as_reply, move_clock, set_peer, wait,
+}
+import ./helpers { add_member, admin, harbor, mount_tom, save_search, with_server }
+
+with scenarios
+
+fn subjects(since: Checkpoint, address: Str) -> List<Text> {
+  since.outgoing_calls("MAIL {address}").map(call => call.header("subject"))
+}
+
+fn ends_as(member: TestClient, delivery: Str) -> Bool {
+  becomes_true(15m, () => member.get("/alerts").contains("\"delivery\":\"{delivery}\""))
+}
+
+test "a member gets one email when an entry is added, changed or taken off the air" {
+  with_server(() => {
+    (ann, bo, since) = (add_member("ann"), add_member("bo"), checkpoint())
+    _ = save_search(ann, `band = "70cm" and mode = "dmr" and county in ("North", "Coast")`, "DMR")
+    _ = save_search(ann, `status = "on_air" and county = "Coast"`, "By the sea")
+    _ = save_search(bo, `band = "6m"`, "Six")
+
+    _ = bo.post("/repeaters", harbor)
+    _ = bo.post("/repeaters", mount_tom)
+    for patch in [`{"tone":"CC1"}`, `{"status":"off_air"}`] {
+      wait(3s)
+      _ = bo.patch("/repeaters/1", patch)
+    }
+
+    wait(30s)
+    expect subjects(since, "ann@example.com") == [
+      "Repeater added: 442.100 MHz at Harbor Light",
+      "Repeater changed: 442.100 MHz at Harbor Light",
+      "Repeater taken off the air: 442.100 MHz at Harbor Light",
+    ]
+    expect since.outgoing_calls("MAIL").size == 3
+    expect last_as_reply(since.outgoing_calls("MAIL")).body
+        .lines()
+        .filter(line => line.starts_with("- "))
+      == ["- DMR", "- By the sea"]
+    expect ann.get("/alerts").text_at("items.0.delivery") == "sent"
+  })
+}
+
+test "the longest location, in any script, can be sent" {
+  location =
+    each("x", "📡", "=?").repeat(100).repeat(2).char_list()[..200].map(char => "{char}").join("")
+  with_server(() => {
+    (ann, since) = (add_member("ann"), checkpoint())
+    _ = save_search(ann, "true", name: location)
+    _ = ann.post("/repeaters", mount_tom.replace("Mount Tom", location))
+    expect ends_as(ann, "sent")
+    expect subjects(since, "ann@example.com") == ["Repeater added: 146.940 MHz at {location}"]
+  })
+}
+
+test "an email waits out the relay's outage, and goes to the member's address by then" {
+  with_server(() => {
+    (ann, since) = (add_member("ann"), checkpoint())
+    _ = save_search(ann, "true")
+    set_peer("smtp", :down)
+    expect ann.post("/repeaters", mount_tom).status() == 201
+    wait(20s)
+    expect ann.get("/alerts").text_at("items.0.delivery") == "waiting"
+
+    _ = admin().put("/accounts/2/email", `{"email":"ann@example.org"}`)
+    set_peer("smtp", :ok)
+    expect ends_as(ann, "sent")
+    expect subjects(since, "ann@example.org").size == 1 and since.outgoing_calls("MAIL").size == 1
+  })
+}
+
+test "an email that's waiting isn't sent once its searches or its member are gone" {
+  with_server(() => {
+    (ann, bo, cy, since) = (add_member("ann"), add_member("bo"), add_member("cy"), checkpoint())
+    for member in [ann, bo, cy, cy] { _ = save_search(member, "true") }
+    set_peer("smtp", :down)
+    _ = ann.post("/repeaters", mount_tom)
+    wait(3s)
+
+    expect ann.delete("/searches/1").status() == 204
+    expect admin().delete("/accounts/3").status() == 204
+    expect cy.delete("/searches/3").status() == 204
+    set_peer("smtp", :ok)
+    expect ends_as(ann, "canceled") and ends_as(cy, "sent")
+    wait(30s)
+    expect subjects(since, "cy@example.com").size == 1 and since.outgoing_calls("MAIL").size == 1
+  })
+}
+
+test "an email is given up after a week" {
+  with_server(() => {
+    ann = add_member("ann")
+    _ = save_search(ann, "true")
+    set_peer("smtp", :down)
+    _ = ann.post("/repeaters", mount_tom)
+    wait(3s)
+    move_clock(6 * 24h)
+    wait(1m)
+    expect ann.get("/alerts").text_at("items.0.delivery") == "waiting"
+    move_clock(24h)
+    expect ends_as(ann, "failed")
+  })
+}
