@@ -1,6 +1,8 @@
 import server/scenarios {
-  Checkpoint, TestClient, becomes_true, checkpoint, last_as_reply, move_clock, set_peer, wait,
+  Checkpoint, TestClient, becomes_true, checkpoint, last_as_reply, kill, Peers, PeerRequest,
+  FakeResponse, move_clock, set_peer, wait,
 }
+import server/test_db
 import ./helpers { add_member, admin, harbor, mount_tom, save_search, with_server }
 
 with scenarios
@@ -100,5 +102,87 @@ test "an email is given up after a week" {
     expect ann.get("/alerts").text_at("items.0.delivery") == "waiting"
     move_clock(24h)
     expect ends_as(ann, "failed")
+  })
+}
+
+test "an email that the relay defers is sent later, and one that it refuses isn't" {
+  (status, delivery, count) = each((451, "sent", 1), (550, "failed", 0))
+  with_server(() => {
+    (ann, since) = (add_member("ann"), checkpoint())
+    _ = save_search(ann, "true")
+    set_peer("smtp", :status(status))
+    _ = ann.post("/repeaters", mount_tom)
+    wait(5s)
+
+    set_peer("smtp", :ok)
+    move_clock(5m)
+    expect ends_as(ann, delivery) and since.outgoing_calls("MAIL").size == count
+  })
+}
+
+test "an email that the relay may have taken is never sent again" {
+  is_killed = each(false, true)
+  with_server(() => {
+    (ann, since) = (add_member("ann"), checkpoint())
+    _ = save_search(ann, "true")
+    set_peer("smtp", if is_killed { :stall } else { :drop })
+    _ = ann.post("/repeaters", mount_tom)
+    expect becomes_true(10s, () => since.outgoing_calls("MAIL").size == 1)
+    set_peer("smtp", :ok)
+    if is_killed {
+      kill()
+      scenarios.start([])
+    }
+
+    expect becomes_true(2m, () => test_db.rows("select id from st_jobs").is_empty())
+    expect since.outgoing_calls("MAIL").size == 1
+    expect ann.get("/alerts").text_at("items.0.delivery") == "unconfirmed"
+  })
+}
+
+test "an alert outlasts a kill, before or after its email was first tried" {
+  was_tried = each(false, true)
+  with_server(() => {
+    (ann, since) = (add_member("ann"), checkpoint())
+    _ = save_search(ann, "true")
+    if was_tried { set_peer("smtp", :down) }
+    _ = ann.post("/repeaters", mount_tom)
+    if was_tried { wait(5s) }
+    kill()
+    set_peer("smtp", :ok)
+    scenarios.start([])
+    expect ends_as(ann, "sent") and since.outgoing_calls("MAIL").size == 1
+  })
+}
+
+test "whatever fails, nobody gets two emails, and one is only lost if it's shown as unconfirmed" {
+  set_time_limit(5m)
+  with_server(() => {
+    (ann, bo, since) = (add_member("ann"), add_member("bo"), checkpoint())
+    for filter in [`band = "2m"`, `county = "North"`] { _ = save_search(ann, filter) }
+    _ = save_search(bo, `band = "70cm"`)
+
+    editor = bo.with_header("idempotency-key", "k")
+    simulate(() => {
+      _ = editor.post("/repeaters", mount_tom)
+      wait(2s)
+    })
+
+    expect editor.post("/repeaters", mount_tom).status() == 201
+
+    // This skips the waits between tries.
+    expect becomes_true(5m, () => {
+      move_clock(5m)
+      wait(2s)
+      test_db.rows("select id from st_jobs").is_empty()
+    })
+
+    alerts = ann.get("/alerts")
+    count = since.outgoing_calls("MAIL ann@example.com").size
+    expect alerts.int_at("items.size") == 1 and since.outgoing_calls("MAIL").size == count
+    match alerts.text_at("items.0.delivery") {
+      "unconfirmed" => expect count <= 1
+      else => expect alerts.text_at("items.0.delivery") == "sent" and count == 1
+    }
   })
 }
