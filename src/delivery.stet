@@ -37,7 +37,8 @@ pub type Mailer { relay: mail.Relay, sender: smtp.Address }
 pub fn Mailer.from_settings() -> Mailer {
   sender = settings.parsed("MAIL_FROM", smtp.Address.parse, "an email address")
     else fail config.invalid("MAIL_FROM", "it isn't set")
-  var relay = mail.relay("SMTP")
+  is_local = settings.bool("SMTP_LOCAL") else false  // Only a relay on this machine may skip TLS.
+  var relay = if is_local { mail.relay_plain("SMTP") } else { mail.relay("SMTP") }
   if settings.has("SMTP_LOGIN") { relay = relay.with_login_from_env("SMTP_LOGIN") }
   Mailer { relay, sender }
 }

@@ -1,9 +1,11 @@
 import server/scenarios {
-  Checkpoint, TestClient, becomes_true, checkpoint, last_as_reply, kill, Peers, PeerRequest,
-  FakeResponse, move_clock, set_peer, wait,
+  Checkpoint, TestClient, becomes_true, checkpoint, last_as_reply, close, kill, listen_at, write,
+  Peers, PeerRequest, FakeResponse, move_clock, set_peer, wait,
 }
 import server/test_db
-import ./helpers { add_member, admin, harbor, mount_tom, save_search, with_server }
+import ./helpers {
+  add_member, admin, harbor, mount_tom, save_search, send_sql, with_relay, with_server,
+}
 
 with scenarios
 
@@ -117,6 +119,47 @@ test "an email that the relay defers is sent later, and one that it refuses isn'
     set_peer("smtp", :ok)
     move_clock(5m)
     expect ends_as(ann, delivery) and since.outgoing_calls("MAIL").size == count
+  })
+}
+
+// Plays a relay by hand until it's been sent an email, and returns that with no answer given.
+fn read_email() -> Text {
+  listen_at("relay", 2525)
+  for answer in ["220 ready", "250 hello", "250 sender", "250 recipient"] {
+    _ = write("relay", "{answer}\r\n", 10s)
+  }
+
+  write("relay", "354 go on\r\n", 2s).map(reply => copy reply.body).join("")
+}
+
+test "an email that's deferred after the relay has read all of it is offered again" {
+  with_relay("127.0.0.1:2525", is_local: true, () => {
+    ann = add_member("ann")
+    _ = save_search(ann, "true")
+    _ = ann.post("/repeaters", mount_tom)
+    for (answer, delivery) in [("451 try later", "waiting"), ("250 taken", "sent")] {
+      expect read_email().ends_with("\r\n.\r\n")
+      expect ann.get("/alerts").text_at("items.0.delivery") == "unconfirmed"
+      _ = write("relay", "{answer}\r\n", 2s)
+      close("relay")
+      expect ends_as(ann, delivery)
+      move_clock(5m)
+    }
+  })
+}
+
+test "an email isn't completed until its mark has been saved" {
+  with_server(() => {
+    (ann, since) = (add_member("ann"), checkpoint())
+    _ = save_search(ann, "true")
+    send_sql("alter table alert add constraint stalled check (mark is null)")
+    _ = ann.post("/repeaters", mount_tom)
+    wait(10s)
+    expect since.outgoing_calls("MAIL").is_empty()
+
+    send_sql("alter table alert drop constraint stalled")
+    move_clock(5m)
+    expect ends_as(ann, "sent") and since.outgoing_calls("MAIL").size == 1
   })
 }
 

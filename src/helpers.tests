@@ -11,16 +11,17 @@ import ./main
 const admin_token: Str = "the-admin-token-for-tests"
 
 pub fn with_server(scene: fn()) {
-  test_db.run(
-    main.main,
-    database.Migrations.steps,
-    settings: [
-      "ADMIN_TOKEN={admin_token}",
-      "SMTP={mail_relay_address("smtp")}",
-      "MAIL_FROM=alerts@example.com",
-    ],
-    scene,
-  )
+  with_relay(mail_relay_address("smtp"), is_local: false, scene)
+}
+
+pub fn with_relay(address: Str, is_local: Bool, scene: fn()) {
+  settings: [Str] = [
+    "ADMIN_TOKEN={admin_token}",
+    "MAIL_FROM=alerts@example.com",
+    "SMTP={address}",
+    "SMTP_LOCAL={is_local}",
+  ]
+  test_db.run(main.main, database.Migrations.steps, settings: settings, scene)
 }
 
 fn with_token(name: Str, token: Str) -> TestClient {
