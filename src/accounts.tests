@@ -17,6 +17,8 @@ test "only staff see and change members' addresses" {
   with_server(() => {
     ann = add_member("ann")
     expect ann.get("/accounts").status() == 403
+    expect ann.post("/accounts", `{"name":"eve","email":"eve@example.com","role":"staff"}`).status()
+      == 403
     expect ann.put("/accounts/2/email", `{"email":"eve@example.com"}`).status() == 403
     expect admin().get("/accounts").text_at("items.1.email") == "ann@example.com"
 
