@@ -1,0 +1,215 @@
+#!/usr/bin/env python3
+"""Runs two copies of the built server on one database, beside a small SMTP relay."""
+import email
+import email.policy
+import json
+import os
+import random
+import re
+import socketserver
+import subprocess
+import threading
+import time
+import urllib.error
+import urllib.request
+from concurrent.futures import ThreadPoolExecutor
+
+ADMIN = "the-admin-token-for-tests"
+FIRST_PORT = int(os.environ["PORT"])
+PORTS = [FIRST_PORT, FIRST_PORT + 1]
+RELAY_PORT = FIRST_PORT + 2
+inbox = []  # (address, body)
+
+
+class Relay(socketserver.StreamRequestHandler):
+    def handle(self):
+        self.wfile.write(b"220 ready\r\n")
+        for line in self.rfile:
+            if line.startswith(b"DATA"):
+                self.wfile.write(b"354 go on\r\n")
+                if not self.read_email():
+                    return
+            self.wfile.write(b"221 bye\r\n" if line.startswith(b"QUIT") else b"250 ok\r\n")
+
+    def read_email(self):
+        data = b""
+        for line in self.rfile:
+            if line == b".\r\n":
+                message = email.message_from_bytes(data, policy=email.policy.default)
+                inbox.append((str(message["to"]), message.get_content()))
+                return True
+            data += line.removeprefix(b".")
+        return False
+
+
+class RelayServer(socketserver.ThreadingTCPServer):
+    allow_reuse_address = daemon_threads = True
+    request_queue_size = 64
+
+
+def call(token, method, path, body=None, status=200):
+    request = urllib.request.Request(
+        f"http://127.0.0.1:{random.choice(PORTS)}{path}",
+        method=method,
+        data=None if body is None else json.dumps(body).encode(),
+        headers={"authorization": f"Bearer {token}", "content-type": "application/json"},
+    )
+    try:
+        reply = urllib.request.urlopen(request, timeout=60)
+    except urllib.error.HTTPError as refusal:
+        reply = refusal
+    text = reply.read()
+    assert reply.status == status, (method, path, reply.status, text)
+    return json.loads(text or "null")
+
+
+def wait_until(what, condition):
+    deadline = time.monotonic() + 120
+    while not condition():
+        assert time.monotonic() < deadline, f"gave up waiting for {what}"
+        time.sleep(0.1)
+
+
+def is_up(port):
+    try:
+        return urllib.request.urlopen(f"http://127.0.0.1:{port}/healthz", timeout=5).status == 200
+    except OSError:
+        return False
+
+
+def add_member(address):
+    account = {"name": address, "email": address, "role": "member"}
+    added = call(ADMIN, "POST", "/accounts", account, 201)
+    return call(ADMIN, "POST", f"/accounts/{added['id']}/token", status=201)["token"]
+
+
+# Each is a filter, and what it means in Python.
+TERMS = [
+    ('band = "70cm"', lambda e: e["band"] == "70cm"),
+    ('mode = "dmr"', lambda e: e["mode"] == "dmr"),
+    ('county in ("North", "Coast")', lambda e: e["county"] in ("North", "Coast")),
+    ('county starts_with "val"', lambda e: e["county"] == "Valley"),
+    ('status != "off_air"', lambda e: e["status"] != "off_air"),
+    ("tone = null", lambda e: e["tone"] is None),
+    ("input_hz > output_hz", lambda e: e["offset_hz"] > 0),
+    ("split", lambda e: e["split"]),
+]
+
+
+def random_search(rng):
+    terms = [(rng.random() < 0.5, *term) for term in rng.sample(TERMS, 4)]
+    text = " and ".join(f"not ({text})" if is_negated else text for is_negated, text, _ in terms)
+    return text, lambda e: all(holds(e) != is_negated for is_negated, _, holds in terms)
+
+
+def random_details(rng, location):
+    output_hz, offset_hz, split = rng.choice(
+        [(146940000, -600000, False), (442100000, 5000000, False), (146415000, 1000000, True)]
+    )
+    return {
+        "output_hz": output_hz,
+        "offset_hz": offset_hz,
+        "split": split,
+        "tone": rng.choice([None, "88.5"]),
+        "location": location,
+        "county": rng.choice(["North", "Coast", "Valley", "Hills"]),
+        "mode": rng.choice(["fm", "dmr"]),
+        "status": rng.choice(["on_air", "off_air"]),
+    }
+
+
+def edit_one_entry(token, number):
+    """Returns its changes, as (before, after). The location names the change."""
+    rng = random.Random(number)
+    versions = [call(token, "POST", "/repeaters", random_details(rng, f"site-{number}-0"), 201)]
+    for step in range(1, 6):
+        details = random_details(rng, f"site-{number}-{step}")
+        versions.append(call(token, "PATCH", f"/repeaters/{versions[0]['id']}", details))
+    return list(zip([None] + versions, versions))
+
+
+def emails_match_a_plain_model():
+    rng = random.Random(1)
+    tokens = {f"m{n}@example.com": add_member(f"m{n}@example.com") for n in range(30)}
+    searches = []
+    for address, token in tokens.items():
+        for _ in range(3):
+            text, holds = random_search(rng)
+            saved = call(token, "POST", "/searches", {"name": "Mine", "filter": text}, 201)
+            searches.append((address, saved["id"], holds))
+
+    with ThreadPoolExecutor(8) as pool:
+        histories = list(pool.map(edit_one_entry, list(tokens.values())[:8], range(8)))
+
+    expected = {
+        (address, after["location"])
+        for history in histories
+        for before, after in history
+        for address, _, holds in searches
+        if holds(after) or (before and holds(before))
+    }
+    assert 100 < len(expected) < 30 * 48 / 2, len(expected)
+    wait_until("the emails", lambda: len(inbox) >= len(expected))
+    time.sleep(2)  # for any that shouldn't come
+    got = [(address, re.search(r"Location: (\S+)", body)[1]) for address, body in inbox]
+    assert sorted(got) == sorted(expected)
+
+    entries = [history[-1][1] for history in histories]
+    for address, search_id, holds in searches:
+        found = call(tokens[address], "GET", f"/searches/{search_id}/repeaters?sort=location")
+        assert found["items"] == [entry for entry in entries if holds(entry)]
+        call(tokens[address], "DELETE", f"/searches/{search_id}", status=204)
+
+
+def the_largest_batch_is_alerted():
+    """A whole batch of members have all the searches they may, each as long as it may be."""
+    inbox.clear()
+    longest = "📡" * 200
+    text = ("id<0 or " * 245 + 'location like "%📡%📡%📡%📡"').ljust(2000)
+
+    def fill(number):
+        token = add_member(f"big{number}@example.com")
+        for _ in range(100):
+            saved = call(token, "POST", "/searches", {"name": longest, "filter": text}, 201)
+        call(token, "POST", "/searches", {"name": "One more", "filter": "true"}, 409)
+        return token, saved["id"]
+
+    with ThreadPoolExecutor(4) as pool:
+        token, search_id = list(pool.map(fill, range(26)))[0]
+
+    began = time.monotonic()
+    details = random_details(random.Random(1), longest) | {"tone": longest, "county": longest}
+    added = call(token, "POST", "/repeaters", details, 201)
+    wait_until("the largest batch", lambda: len(inbox) >= 26)
+    print(f"the largest batch took {time.monotonic() - began:.1f} s")
+    assert len(inbox) == len(dict(inbox)) == 26
+    assert all(body.count(longest) == 103 for _, body in inbox)
+    assert call(token, "GET", f"/searches/{search_id}/repeaters")["items"] == [added]
+    assert len(call(token, "GET", "/searches?limit=100")["items"]) == 100
+
+
+def main():
+    relay = RelayServer(("127.0.0.1", RELAY_PORT), Relay)
+    threading.Thread(target=relay.serve_forever, daemon=True).start()
+    settings = {
+        "ADMIN_TOKEN": ADMIN,
+        "MAIL_FROM": "alerts@example.com",
+        "SMTP": f"127.0.0.1:{RELAY_PORT}",
+        "SMTP_LOCAL": "true",
+    }
+    servers = [
+        subprocess.Popen([os.environ["PROGRAM"]], env=os.environ | settings | {"PORT": str(port)})
+        for port in PORTS
+    ]
+    try:
+        wait_until("the servers", lambda: all(map(is_up, PORTS)))
+        emails_match_a_plain_model()
+        the_largest_batch_is_alerted()
+    finally:
+        for server in servers:
+            server.terminate()
+        codes = [server.wait(40) for server in servers]
+    assert codes == [0, 0], codes
+
+
+main()
