@@ -7,7 +7,9 @@
 - **May a split have an output that no segment holds?** Yes, since SPEC.md exempts a split from the
   plan. That also lets a mistyped frequency in, if the entry is marked split.
 - **Is a lost email better than a second copy?** SPEC.md says "at most once", so yes. If it can't be
-  known whether the relay took an email, it isn't sent again.
+  known whether the relay took an email, it isn't sent again, and the alert stays `unconfirmed`.
+- **Who is a member?** Whoever staff add. There's no sign-up, and staff's word is taken for an
+  address. All clubs share the one directory, and any member may edit any entry.
 
 ## What must always hold
 1. An entry's input frequency is its output frequency plus its offset.
@@ -19,3 +21,23 @@
    mail relay is down for a while. Rule 4 comes first where the two conflict.
 6. A search that names a field the directory lacks is refused when I save it.
 7. No other member can see or delete my searches, or see my alerts or my address.
+
+## Other rules
+- An entry is never deleted. Taking it off the air is an edit of its status.
+- Two entries may have the same frequency and location.
+- An output or an input is from 1 Hz to 3 THz, even for a split.
+- An entry may be marked split though its offset is the standard one.
+- A tone, a location, a county or a search's name is one line of up to 200 characters.
+- An edit that changes nothing alerts nobody. Members are alerted of their own edits too.
+- A search hears only of changes made after it was saved. It can't be edited, only deleted.
+- A member may have 100 searches, of up to 2,000 characters each.
+- A search that compares different kinds of value, as `tone = 88.5` does, is refused. One with a value
+  that no entry can have, as in `mode = "DMR"`, is saved and matches nothing.
+- A stored search that a later release can't read is logged, and alerts nobody.
+- The admin's account can't be removed, and needs an address before it can save a search.
+- Removing a member deletes their searches and alerts. Otherwise alerts are kept for good.
+- An email goes to the address that the member has when it's sent. Emails may arrive out of order,
+  so each has the time of its change.
+- An alert's `delivery` is `waiting` until it's `sent` or `unconfirmed`. It's `canceled` if all the
+  searches that matched were deleted first. It's `failed` if the relay refused the email, or was
+  still not taking it a week after the change.
