@@ -1,6 +1,6 @@
 import server/scenarios {
-  Checkpoint, TestClient, becomes_true, checkpoint, last_as_reply, close, kill, listen_at, write,
-  Peers, PeerRequest, FakeResponse, move_clock, set_peer, wait,
+  Checkpoint, TestClient, becomes_true, checkpoint, last_as_reply, close, kill, mail_relay_address,
+  listen_at, write, Peers, PeerRequest, FakeResponse, move_clock, set_peer, wait,
 }
 import server/test_db
 import ./helpers {
@@ -89,6 +89,18 @@ test "an email that's waiting isn't sent once its searches or its member are gon
     expect ends_as(ann, "canceled") and ends_as(cy, "sent")
     wait(30s)
     expect subjects(since, "cy@example.com").size == 1 and since.outgoing_calls("MAIL").size == 1
+  })
+}
+
+test "the server can log in to its relay" {
+  relay = mail_relay_address("smtp")
+  with_relay(relay, is_local: false, () => {
+    kill()
+    scenarios.start(["SMTP_LOGIN=alerts:secret@{relay.cut(':').0}"])
+    ann = add_member("ann")
+    _ = save_search(ann, "true")
+    _ = ann.post("/repeaters", mount_tom)
+    expect ends_as(ann, "sent")
   })
 }
 
