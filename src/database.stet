@@ -74,5 +74,30 @@ pub Migrations is db.Schema {
       "add_alert_delivery",
       "alter table alert add column delivery text not null default 'waiting', add column mark text",
     ),
+    // The segments of band_plan.stet. A test fails if the two differ, so a new plan needs a step
+    // that replaces this constraint.
+    db.step(
+      "add_offset_check",
+      """
+        alter table repeater add constraint offset_is_standard_or_split check (split or case
+          when output_hz between 29610000 and 29700000 then offset_hz = -100000
+          when output_hz between 51620000 and 51980000 then offset_hz = -500000
+          when output_hz between 52500000 and 52980000 then offset_hz = -500000
+          when output_hz between 53500000 and 53980000 then offset_hz = -500000
+          when output_hz between 145100000 and 145500000 then offset_hz = -600000
+          when output_hz between 146610000 and 146999999 then offset_hz = -600000
+          when output_hz between 147000000 and 147390000 then offset_hz = 600000
+          when output_hz between 223850000 and 224980000 then offset_hz = -1600000
+          when output_hz between 440000000 and 444999999 then offset_hz = 5000000
+          when output_hz between 445000000 and 450000000 then offset_hz = -5000000
+          when output_hz between 927000000 and 928000000 then offset_hz = -25000000
+          when output_hz between 1282000000 and 1288000000 then offset_hz = -12000000
+          else false end) not valid
+        """,
+    ).ignorable(),
+    db.step(
+      "validate_offset_check",
+      "alter table repeater validate constraint offset_is_standard_or_split",
+    ).ignorable(),
   ]
 }

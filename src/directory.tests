@@ -1,6 +1,8 @@
 import json
 import tasks
 import server/scenarios
+import server/test_db
+import ./band_plan { Segment }
 import ./fields
 import ./helpers { add_member, harbor, mount_tom, send_sql, with_server }
 import ./repeater { Repeater }
@@ -16,6 +18,62 @@ test "the database only stores an input that is the output plus the offset" {
       """)
     expect send_sql("update repeater set offset_hz = 600000") fails _
     expect add_member("ann").get("/repeaters").int_at("items.0.offset_hz") == -600_000
+  })
+}
+
+fn database_takes(output_hz: Int, offset_hz: Int, split: Bool) -> Bool {
+  send_sql("""
+    insert into repeater (output_hz, input_hz, offset_hz, split, location, county, mode, status)
+    values ({output_hz}, {output_hz + offset_hz}, {offset_hz}, {split}, 'Hill', 'North', 'fm', 'on_air')
+    """) catch e {
+    expect e.cause == :constraint("offset_is_standard_or_split")
+    return false
+  }
+
+  true
+}
+
+test "the database only stores a nonstandard offset if it's marked split" {
+  with_server(() => {
+    for segment in Segment.all {
+      standard = segment.offset_hz
+      for output_hz in [segment.low_hz, segment.high_hz] {
+        expect database_takes(output_hz, standard, split: false)
+        expect database_takes(output_hz, -standard, split: true)
+        for offset_hz in [standard - 1, standard + 1, -standard] {
+          expect not database_takes(output_hz, offset_hz, split: false)
+        }
+      }
+
+      for output_hz in [segment.low_hz - 1, segment.high_hz + 1] {
+        expect not database_takes(output_hz, standard, split: false)
+        expect database_takes(output_hz, standard, split: true)
+      }
+    }
+
+    expect send_sql("update repeater set split = false") fails _
+
+    // It has no other segments.
+    [[some(definition)]] = test_db.rows("""
+      select pg_get_constraintdef(oid) from pg_constraint where conname = 'offset_is_standard_or_split'
+      """)
+      else panic("there's no such constraint")
+    expect definition.count("WHEN") == Segment.all.size
+  })
+}
+
+test "an entry at either end of any segment is accepted" {
+  with_server(() => {
+    ann = add_member("ann")
+    for segment in Segment.all {
+      for output_hz in [segment.low_hz, segment.high_hz] {
+        body =
+          mount_tom.replace("146940000", "{output_hz}").replace("-600000", "{segment.offset_hz}")
+        stored = ann.get("/repeaters/{ann.post("/repeaters", body).int_at("id")}")
+        expect stored.int_at("input_hz") == output_hz + segment.offset_hz
+        expect stored.text_at("band") == segment.band.title
+      }
+    }
   })
 }
 
