@@ -1,23 +1,38 @@
 // The check of a write against the band plan. Only an Approved can be stored, and only `approve`
 // can make one.
-import ./band_plan { Frequency, Segment }
-import ./repeater { Details }
+import server/row_ids { Id }
+import ./access { Repeaters }
+import ./band_plan { Band, Frequency, Segment }
+import ./repeater { Details, Repeater }
 
 pub type Approved {
   pub readonly details: Details,
-  pub readonly input_hz: Int,
+  pub readonly input_hz: Frequency,  // Even a split is listened for on a frequency that exists.
   pub readonly band: Text?,
 }
   claim @input_hz == @details.output_hz + @details.offset_hz
-  claim @details.split or has_standard_offset(@details)
-  // Even a split is listened for on a frequency that exists.
-  claim 1 <= @input_hz <= band_plan.max_hz
+  claim @details.split or is_standard(@details.output_hz, @details.offset_hz)
+  claim names_band(@band, @details.output_hz)
 
 // The band plan's rule as SPEC.md words it.
-spec fn has_standard_offset(details: Details) -> Bool {
+pub spec fn fits_plan(entry: Repeater) -> Bool {
+  entry.input_hz == entry.output_hz + entry.offset_hz
+    and (entry.split or is_standard(entry.output_hz, entry.offset_hz))
+    and names_band(entry.band, entry.output_hz)
+}
+
+spec fn is_standard(output_hz: Int, offset_hz: Int) -> Bool {
   any segment: Segment {
-    segment.low_hz <= details.output_hz <= segment.high_hz
-      and details.offset_hz == segment.offset_hz
+    segment.low_hz <= output_hz <= segment.high_hz and offset_hz == segment.offset_hz
+  }
+}
+
+spec fn names_band(title: Text?, output_hz: Int) -> Bool {
+  match title {
+    some(name) => any band: Band {
+      band.title == name and band.low_hz <= output_hz <= band.high_hz
+    }
+    none => every band: Band { output_hz < band.low_hz or band.high_hz < output_hz }
   }
 }
 
@@ -28,7 +43,7 @@ pub fn approve(take details: Details) -> Approved {
     == if details.split {
       1 <= details.output_hz + details.offset_hz <= band_plan.max_hz
     } else {
-      has_standard_offset(details)
+      is_standard(details.output_hz, details.offset_hz)
     }
 
   claim if succeeds { result.details == details }
@@ -41,4 +56,23 @@ pub fn approve(take details: Details) -> Approved {
   input_hz = Frequency.of(details.output_hz + details.offset_hz) else fail Refusal.impossible_input
   band = band_plan.band_of(details.output_hz).map(found => copy found.title)
   Approved { details, input_hz, band }
+}
+
+// The row to store.
+pub fn Approved.with_id(self, id: Id<Repeaters>) -> Repeater {
+  claim fits_plan(result) and result.id == id and result.details() == @details
+
+  Repeater {
+    id,
+    band: @band,
+    output_hz: @details.output_hz,
+    input_hz: @input_hz,
+    offset_hz: @details.offset_hz,
+    split: @details.split,
+    tone: @details.tone,
+    location: @details.location,
+    county: @details.county,
+    mode: @details.mode,
+    status: @details.status,
+  }
 }

@@ -32,11 +32,18 @@ fn show(member: SignedIn<Text>, id: Int) -> Repeater {
 }
 
 fn add(member: SignedIn<Text>, edit tx: Tx, details: Details) -> Created<Repeater> {
+  claim before edits.add(_, _, approved) { approved.details == details }
+
   Created(edits.add(edit tx, member, approve(details)))
 }
 
 // The whole entry is checked again, and not only the fields that were sent.
 fn update(member: SignedIn<Text>, edit tx: Tx, id: Int, patch: http.Patch<Details>) -> Repeater {
+  // Only the fields that differ from `was` are written, so it has to be the row as it is now.
+  claim before edits.update(_, _, was, _) {
+    last Tx.find<Repeater> returned some(found) and found == was
+  }
+
   before = error.found(tx.find<Repeater>(access.repeaters(member), id))
   edits.update(edit tx, member, before, approve(patch.applied_to(before.details())))
 }

@@ -1,43 +1,64 @@
 // Every write to the directory, each of which starts its alerts in the same transaction.
 // package.stet keeps other modules from making one.
-import server/db { Tx }
+//
+// Rows are written as whole records, since a proof can't tell which column gets which of a
+// statement's values.
+import sql { Everyone }
+import server/db { Db, Tx }
+import server/db_group
 import server/http { SignedIn }
-import server/row
-import ./access
-import ./approval { Approved }
+import server/row_ids { Id }
+import ./access { Repeaters }
+import ./approval { Approved, fits_plan }
 import ./changes
 import ./fan_out
 import ./repeater { Repeater }
 
 pub fn add(edit tx: Tx, member: SignedIn<Text>, entry: Approved) -> Repeater {
-  new = entry.details
-  added = row.required(tx.execute_one<Repeater>("""
-    insert into {access.editable_repeaters(member)}
-      (band, output_hz, input_hz, offset_hz, split, tone, location, county, mode, status)
-    values (
-      {entry.band}, {new.output_hz}, {entry.input_hz}, {new.offset_hz}, {new.split}, {new.tone},
-      {new.location}, {new.county}, {new.mode}, {new.status})
-    returning *
-    """))
+  claim if succeeds {
+    result.details() == entry.details and insert(entry: result) called
+  }
 
-  announce(edit tx, none, added)
+  added = entry.with_id(Id(db_group.next_id(edit tx, "repeater (id)")))
+  insert(edit tx, member, added)
   added
 }
 
 // `before` is the entry as this transaction read it.
 pub fn update(edit tx: Tx, member: SignedIn<Text>, before: Repeater, entry: Approved) -> Repeater {
-  new = entry.details
-  after = row.required(tx.execute_one<Repeater>("""
-    update {access.editable_repeaters(member)} set
-      band = {entry.band}, output_hz = {new.output_hz}, input_hz = {entry.input_hz},
-      offset_hz = {new.offset_hz}, split = {new.split}, tone = {new.tone},
-      location = {new.location}, county = {new.county}, mode = {new.mode}, status = {new.status}
-    where id = {before.id}
-    returning *
-    """))
+  claim if succeeds { result.id == before.id and result.details() == entry.details }
+  claim if succeeds and result != before { overwrite(before: before, after: result) called }
+  claim if entry.with_id(before.id) == before { overwrite never called }
 
-  if after != before { announce(edit tx, before, after) }
+  after = entry.with_id(before.id)
+  if after != before { overwrite(edit tx, member, before, after) }
   after
+}
+
+// ## The only two writes
+// main.stet claims that nothing else can write to the table.
+
+fn insert(edit tx: Tx, member: SignedIn<Text>, entry: Repeater) {
+  proved require fits_plan(entry)
+  claim before Tx.insert<Repeaters, Everyone, Repeater>(_, _, stored) { stored == entry }
+  claim if succeeds { Tx.insert<Repeaters, Everyone, Repeater> called }
+  claim never uses Db.write except [Tx.insert, announce]
+
+  tx.insert(access.editable_repeaters(member), entry)
+  announce(edit tx, none, entry)
+}
+
+fn overwrite(edit tx: Tx, member: SignedIn<Text>, before: Repeater, after: Repeater) {
+  proved require fits_plan(after)
+  claim before Tx.save<Repeaters, Everyone, Repeater>(_, _, read, stored) {
+    read == before and stored == after
+  }
+
+  claim if succeeds { Tx.save<Repeaters, Everyone, Repeater> called }
+  claim never uses Db.write except [Tx.save, announce]
+
+  tx.save(access.editable_repeaters(member), before, after)
+  announce(edit tx, before, after)
 }
 
 fn announce(edit tx: Tx, before: Repeater?, after: Repeater) {

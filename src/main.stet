@@ -15,8 +15,13 @@ import ./alerts
 import ./database
 import ./delivery { Mailer }
 import ./directory
+import ./edits
 import ./fan_out
 import ./saved_searches
+
+// Every route and job writes entries through these two, which only take one that fits the band
+// plan.
+claim never uses access.editable_repeaters except [edits.insert, edits.overwrite]
 
 fn add_routes(edit router: http.Router<Text>, mailer: Mailer) {
   from mailer
