@@ -43,6 +43,9 @@ fn insert(edit tx: Tx, member: SignedIn<Text>, entry: Repeater) {
   claim before Tx.insert<Repeaters, Everyone, Repeater>(_, _, stored) { stored == entry }
   claim if succeeds { Tx.insert<Repeaters, Everyone, Repeater> called }
   claim never uses Db.write except [Tx.insert, announce]
+  claim if succeeds {
+    announce(_, none, entry) returned _ and announce.calls.size == 1
+  }
 
   tx.insert(access.editable_repeaters(member), entry)
   announce(edit tx, none, entry)
@@ -56,12 +59,23 @@ fn overwrite(edit tx: Tx, member: SignedIn<Text>, before: Repeater, after: Repea
 
   claim if succeeds { Tx.save<Repeaters, Everyone, Repeater> called }
   claim never uses Db.write except [Tx.save, announce]
+  claim if succeeds {
+    announce(_, some(before), after) returned _ and announce.calls.size == 1
+  }
 
   tx.save(access.editable_repeaters(member), before, after)
   announce(edit tx, before, after)
 }
 
 fn announce(edit tx: Tx, before: Repeater?, after: Repeater) {
+  claim if succeeds {
+    any changes.record(_, was, now) returned id {
+      was == before and now == after and fan_out.start(_, id) called
+    }
+  }
+
+  claim changes.record.calls.size <= 1 and fan_out.start.calls.size <= 1
+
   change_id = changes.record(edit tx, before, after)
   fan_out.start(edit tx, change_id)
 }

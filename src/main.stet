@@ -12,6 +12,7 @@ import server/http
 import ./access { Role }
 import ./accounts
 import ./alerts
+import ./changes
 import ./database
 import ./delivery { Mailer }
 import ./directory
@@ -22,6 +23,10 @@ import ./saved_searches
 // Every route and job writes entries through these two, which only take one that fits the band
 // plan.
 claim never uses access.editable_repeaters except [edits.insert, edits.overwrite]
+
+// No change is recorded, and so nobody is alerted, without one of those writes.
+claim never uses changes.record except [edits.insert, edits.overwrite]
+claim never uses fan_out.start except [edits.insert, edits.overwrite]
 
 fn add_routes(edit router: http.Router<Text>, mailer: Mailer) {
   from mailer
