@@ -52,6 +52,45 @@ pub fn Field.value_in(self, entry: Repeater) -> Value {
   }
 }
 
+// Under each name that a search may use, the record has the entry's value of that name.
+pub spec fn is_record_of(record: filters.Record, entry: Repeater) -> Bool {
+  has_int(record, "id", entry.id.value)
+    and has_text(record, "band", entry.band)
+    and has_int(record, "output_hz", entry.output_hz)
+    and has_int(record, "input_hz", entry.input_hz)
+    and has_int(record, "offset_hz", entry.offset_hz)
+    and record.get("split") is some(:bool(split))
+    and split == entry.split
+    and has_text(record, "tone", entry.tone)
+    and has_text(record, "location", entry.location)
+    and has_text(record, "county", entry.county)
+    and has_text(record, "mode", entry.mode.name)
+    and has_text(record, "status", entry.status.name)
+}
+
+spec fn has_int(record: filters.Record, name: Str, value: Int) -> Bool {
+  record.get(name) is some(:int(found)) and found == value
+}
+
+spec fn has_text(record: filters.Record, name: Str, value: Str?) -> Bool {
+  match value {
+    some(text) => record.get(name) is some(:text(found)) and found == text
+    none => record.get(name) is some(:null)
+  }
+}
+
 pub fn record_of(entry: Repeater) -> filters.Record {
-  Map.of(Field.all, field => (copy field.name, field.value_in(entry)))
+  claim is_record_of(result, entry)
+  claim every field: Field { result.has(field.name) }
+
+  var record = filters.Record()
+  for at, field in Field.all {
+    invariant every done in Field.all[..at] {
+      identical(record.get(done.name), some(done.value_in(entry)))
+    }
+
+    record[copy field.name] = field.value_in(entry)
+  }
+
+  record
 }

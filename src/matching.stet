@@ -31,6 +31,13 @@ pub fn members_to_alert(watches: [Watch], before: Record?, after: Record) -> Map
     }
   }
 
+  // Each search that matched is listed. An email is canceled once all that are listed are deleted.
+  claim every watch in watches {
+    if matched(watch, before, after) {
+      result.get(watch.member_id) is some(search_ids) and search_ids.has(watch.search_id)
+    }
+  }
+
   var members = Map<Int, List<Int>>()
   for watch in watches {
     if watch.search.matches(after) or (before is some(earlier) and watch.search.matches(earlier)) {
