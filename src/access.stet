@@ -85,7 +85,12 @@ pub Searches is row_ids.Table {
   fn column() -> row_ids.Column { Searches.whole().ids_in("id") }
 }
 
-pub fn own_searches(member: SignedIn<Text>) -> sql.Writable<Searches> {
+pub fn own_searches(member: SignedIn<Text>) -> sql.Rows<Searches> {
+  Searches.readable(member.owner())
+}
+
+// main.stet lists the handlers that may call this.
+pub fn editable_own_searches(member: SignedIn<Text>) -> sql.Writable<Searches> {
   Searches.writable(member.owner())
 }
 

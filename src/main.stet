@@ -28,6 +28,9 @@ claim never uses access.editable_repeaters except [edits.insert, edits.overwrite
 claim never uses changes.record except [edits.insert, edits.overwrite]
 claim never uses fan_out.start except [edits.insert, edits.overwrite]
 
+// No other route stores a search, so none can skip the check of its fields.
+claim never uses access.editable_own_searches except [saved_searches.save, saved_searches.delete]
+
 fn add_routes(edit router: http.Router<Text>, mailer: Mailer) {
   from mailer
 

@@ -3,8 +3,9 @@
 import error
 import filters
 import json { Json }
-import sql { Row }
-import server/db { Page, Tx }
+import sql { OneOwner, Row }
+import server/db { Db, Page, Tx }
+import server/db_group
 import server/http { Created, SignedIn }
 import server/owned
 import server/row
@@ -36,6 +37,16 @@ data NewSearch is Json { name: Line, filter: SearchText }
 fn save(member: SignedIn<Text>, edit tx: Tx, new: NewSearch) -> Created<SavedSearch> {
   claim if succeeds { search.parse(new.filter) returned _ }
 
+  // What's stored is the text that was checked, and nothing else is written.
+  claim before Tx.insert<Searches, OneOwner, SavedSearch>(_, _, stored) {
+    stored.filter == new.filter
+      and stored.name == new.name
+      and search.parse(stored.filter) returned _
+  }
+
+  claim if succeeds { Tx.insert<Searches, OneOwner, SavedSearch> called }
+  claim never uses Db.write except [Tx.insert, db_group.next_id]
+
   // Building the query also refuses a comparison that could never be decided, such as `split = 1`.
   _ = search.parse(new.filter).query(access.repeaters(member))
 
@@ -43,22 +54,19 @@ fn save(member: SignedIn<Text>, edit tx: Tx, new: NewSearch) -> Created<SavedSea
     fail error.conflict("Your account has no email address to alert.", code: "no_email")
   }
 
-  searches = access.own_searches(member)
+  searches = access.editable_own_searches(member)
   if row.required(tx.one<Int>("select count(*) from {searches}")) >= max_per_member {
     fail error.conflict("You can save up to {max_per_member} searches.", code: "too_many_searches")
   }
 
-  Created(
-    row.required(
-      tx.execute_one<SavedSearch>(
-        "insert into {searches} (name, filter) values ({new.name}, {new.filter}) returning *"
-      )
-    )
-  )
+  id = Id<Searches>(db_group.next_id(edit tx, "saved_search (id)"))
+  saved = SavedSearch { id, name: new.name, filter: new.filter }
+  tx.insert(searches, saved)
+  Created(saved)
 }
 
 fn delete(member: SignedIn<Text>, edit tx: Tx, id: Int) {
-  tx.must_change("delete from {access.own_searches(member)} where id = {id}")
+  tx.must_change("delete from {access.editable_own_searches(member)} where id = {id}")
 }
 
 data Order is http.Query { sort: Text = "" }

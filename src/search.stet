@@ -19,10 +19,17 @@ fn is_field(path: [Text]) -> Bool {
 }
 
 // Fails with a 400 that says what's wrong.
-pub fn parse(text: Str) -> Search { of_filter(filters.parse(text)) }
+pub fn parse(text: Str) -> Search {
+  claim if succeeds {
+    any filters.parse(read, _) returned filter { read == text and identical(filter, result.filter) }
+  }
+
+  of_filter(filters.parse(text))
+}
 
 fn of_filter(take filter: Filter) -> Search {
   claim succeeds == ((old filter).paths() is some(paths) and paths.all(path => is_field(path)))
+  claim if succeeds { identical(result.filter, old filter) }
 
   paths =
     filter.paths() else fail error.bad_request("The search is nested too deeply, or has a stray ^.")
