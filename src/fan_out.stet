@@ -1,11 +1,11 @@
 // The background job that turns a change into an alert for each member whom it concerns.
 import json { Json }
-import sql { Row }
+import sql { Everyone, Row }
 import server/db { Tx }
 import server/jobs
 import server/jobs_sql { Queue }
-import ./access
-import ./changes { Change }
+import ./access { Alerts }
+import ./changes
 import ./delivery
 import ./fields
 import ./matching { Watch }
@@ -38,24 +38,60 @@ data StoredSearch is Row { id: Int, member_id: Int, filter: Text }
 data Found { members: Map<Int, List<Int>>, rest: Batch? }
 
 fn find(batch: Batch) -> Found {
+  // The searches that were loaded for this batch are judged by this change's own before and after.
+  claim before matching.members_to_alert(watches, before, after) {
+    any changes.get(id) returned change {
+      id == batch.change_id
+        and fields.is_record_of(after, change.after.value)
+        and (before is none) == (change.before is none)
+        and if before is some(record) and change.before is some(entry) {
+          fields.is_record_of(record, entry.value)
+        }
+        and any searches_for(last_search_id, after_member_id) returned stored {
+          last_search_id == change.last_search_id
+            and after_member_id == batch.after_member_id
+            and any watches_of(given) returned parsed {
+              given == stored and identical(parsed, watches)
+            }
+        }
+    }
+  }
+
+  claim if succeeds {
+    last matching.members_to_alert returned chosen and identical(chosen, result.members)
+  }
+
+  claim if succeeds {
+    any searches_for returned stored { result.rest == rest_of(batch, stored) }
+  }
+
   change = changes.get(batch.change_id)
-  stored = searches_for(change, batch.after_member_id)
+  stored = searches_for(change.last_search_id, batch.after_member_id)
   members = matching.members_to_alert(
-    stored.filter_map(saved => watch_of(saved)),
+    watches_of(stored),
     change.before.map(before => fields.record_of(before.value)),
     fields.record_of(change.after.value),
   )
 
-  member_ids = Set.of(stored.map(saved => saved.member_id)).keys()
-  if member_ids.size == members_per_batch and member_ids.max() is some(after_member_id) {
-    return Found { members, rest: Batch { ..batch, after_member_id } }
-  }
-
-  Found { members, rest: none }
+  Found { members, rest: rest_of(batch, stored) }
 }
 
-fn searches_for(change: Change, after_member_id: Int) -> List<StoredSearch> {
-  searches = access.searches_for_job().where("id <= {change.last_search_id}")
+// A full batch is followed by another, which begins just after its last member.
+fn rest_of(batch: Batch, stored: [StoredSearch]) -> Batch? {
+  claim (result is none) == (Set.of(stored.map(saved => saved.member_id)).size < members_per_batch)
+  claim if result is some(rest) {
+    rest.change_id == batch.change_id
+      and stored.any(saved => saved.member_id == rest.after_member_id)
+      and stored.all(saved => saved.member_id <= rest.after_member_id)
+  }
+
+  member_ids = stored.map(saved => saved.member_id)
+  if Set.of(member_ids).size < members_per_batch { return none }
+  Batch { ..batch, after_member_id: try member_ids.max() }
+}
+
+fn searches_for(last_search_id: Int, after_member_id: Int) -> List<StoredSearch> {
+  searches = access.searches_for_job().where("id <= {last_search_id}")
   db.all<StoredSearch>("""
     select * from {searches}
     where member_id in (
@@ -67,24 +103,76 @@ fn searches_for(change: Change, after_member_id: Int) -> List<StoredSearch> {
 
 // Each search was checked when it was saved. If a later release refuses one, as it would after
 // dropping a field, that mustn't hold up everyone else's alerts.
-fn watch_of(saved: StoredSearch) -> Watch? {
-  parsed = search.parse(saved.filter) catch _ {
-    Log.line("saved search {saved.id} is no longer valid, and alerts nobody")
-    return none
+fn watches_of(stored: [StoredSearch]) -> List<Watch> {
+  claim every watch in result {
+    any saved in stored { is_watch_of(watch, saved) }
   }
 
-  Watch { search_id: saved.id, member_id: saved.member_id, search: parsed }
+  claim every saved in stored {
+    search.parse(saved.filter) failed _ or any watch in result { is_watch_of(watch, saved) }
+  }
+
+  var watches = List<Watch>()
+  for at, saved in stored {
+    invariant every watch in watches {
+      any done in stored[..at] { is_watch_of(watch, done) }
+    }
+
+    invariant every done in stored[..at] {
+      search.parse(done.filter) failed _ or any watch in watches { is_watch_of(watch, done) }
+    }
+
+    parsed = search.parse(saved.filter) catch _ {
+      Log.line("saved search {saved.id} is no longer valid, and alerts nobody")
+      continue
+    }
+
+    watches.push(Watch { search_id: saved.id, member_id: saved.member_id, search: parsed })
+  }
+
+  watches
 }
+
+spec fn is_watch_of(watch: Watch, saved: StoredSearch) -> Bool {
+  watch.search_id == saved.id
+    and watch.member_id == saved.member_id
+    and any search.parse(text) returned parsed {
+      text == saved.filter and identical(parsed, watch.search)
+    }
+}
+
+data NewAlert is Row { member_id: Int, change_id: Int, search_ids: List<Int> }
 
 // If one of the members has just been removed, this fails, and the next try leaves them out.
 fn save(_: Text, edit tx: Tx, batch: Batch, found: Found) {
+  // The alerts that are saved are exactly the ones that were chosen, and each has its email
+  // started.
+  claim before add_alert(_, alert) {
+    alert.change_id == batch.change_id and found.members.get(alert.member_id) == alert.search_ids
+  }
+
+  claim if succeeds {
+    every member_id, _ in found.members {
+      any add_alert(_, alert) returned _ { alert.member_id == member_id }
+    }
+  }
+
+  claim if succeeds and found.rest is some(rest) { add(_, rest) called }
+
   for member_id, search_ids in found.members {
-    tx.execute("""
-      insert into {access.alerts_for_job()} (member_id, change_id, search_ids)
-      values ({member_id}, {batch.change_id}, {search_ids}::bigint[])
-      """)
-    delivery.start(edit tx, member_id, batch.change_id)
+    add_alert(edit tx, NewAlert { member_id, change_id: batch.change_id, search_ids })
   }
 
   if found.rest is some(rest) { add(edit tx, rest) }
+}
+
+fn add_alert(edit tx: Tx, alert: NewAlert) {
+  claim before Tx.insert<Alerts, Everyone, NewAlert>(_, _, stored) { stored == alert }
+  claim if succeeds {
+    Tx.insert<Alerts, Everyone, NewAlert> called
+      and delivery.start(_, alert.member_id, alert.change_id) called
+  }
+
+  tx.insert(access.alerts_for_job(), alert)
+  delivery.start(edit tx, alert.member_id, alert.change_id)
 }
