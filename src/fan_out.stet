@@ -1,6 +1,9 @@
 // The background job that turns a change into an alert for each member whom it concerns.
+import cores
+import error
 import json { Json }
 import sql { Everyone, Row }
+import tasks
 import server/db { Tx }
 import server/jobs
 import server/jobs_sql { Queue }
@@ -13,6 +16,10 @@ import ./search
 
 // A job takes this many members, with all of their searches, and adds another job for the rest.
 const members_per_batch = 25
+
+// A batch that runs out of time does so on every try, so its members and all after them would never
+// be alerted. The slowest one known, which is full of searches that use `like`, takes a minute.
+const max_time_per_batch = 10m
 
 data Batch { change_id: Int, after_member_id: Int }
 Batch is Json { is_saved = true }
@@ -30,7 +37,13 @@ pub fn start(edit tx: Tx, change_id: Int) { add(edit tx, Batch { change_id, afte
 fn add(edit tx: Tx, batch: Batch) { Batches {}.add(edit tx, "{batch.change_id}", batch) }
 
 pub fn run() {
-  options = jobs.Options { give_up: :not_ever, max_concurrent: 4 }
+  options = jobs.Options {
+    give_up: :not_ever,
+    max_concurrent: 4,
+    try_timeout: max_time_per_batch,
+    limits: tasks.Limits { cpu: :total(max_time_per_batch) },
+  }
+
   Batches {}.run(:exact, (_: Text, job: jobs.Job<Batch>) => find(job.value), save, options)
 }
 
@@ -58,7 +71,7 @@ fn find(batch: Batch) -> Found {
   }
 
   claim if succeeds {
-    last matching.members_to_alert returned chosen and identical(chosen, result.members)
+    any matching.members_to_alert returned chosen { identical(chosen, result.members) }
   }
 
   claim if succeeds {
@@ -67,11 +80,13 @@ fn find(batch: Batch) -> Found {
 
   change = changes.get(batch.change_id)
   stored = searches_for(change.last_search_id, batch.after_member_id)
-  members = matching.members_to_alert(
-    watches_of(stored),
-    change.before.map(before => fields.record_of(before.value)),
-    fields.record_of(change.after.value),
-  )
+  watches = watches_of(stored)
+  before = change.before.map(entry => fields.record_of(entry.value))
+  after = fields.record_of(change.after.value)
+
+  // This can be slow, so it's kept off the cores that serve requests.
+  members = cores.compute(() => matching.members_to_alert(watches, before, after))
+    else fail error.unavailable("the searches weren't all tested")
 
   Found { members, rest: rest_of(batch, stored) }
 }

@@ -188,6 +188,29 @@ def the_largest_batch_is_alerted():
     assert len(call(token, "GET", "/searches?limit=100")["items"]) == 100
 
 
+def the_slowest_searches_are_alerted():
+    """These take longer than a job is allowed by default, and then nobody after them was alerted."""
+    text = "tone like county or " * 99 + "true"
+
+    def fill(number):
+        token = add_member(f"slow{number}@example.com")
+        for _ in range(100):
+            call(token, "POST", "/searches", {"name": "Slow", "filter": text}, 201)
+
+    with ThreadPoolExecutor(4) as pool:
+        list(pool.map(fill, range(12)))
+    token = add_member("last@example.com")
+    call(token, "POST", "/searches", {"name": "All", "filter": "true"}, 201)
+
+    inbox.clear()
+    began = time.monotonic()
+    nearly_alike = {"tone": "📡" * 200, "county": "%" + "📡" * 100 + "x"}
+    call(token, "POST", "/repeaters", random_details(random.Random(1), "Hill") | nearly_alike, 201)
+    wait_until("the slowest searches", lambda: len(inbox) >= 13)
+    print(f"the slowest searches took {time.monotonic() - began:.1f} s")
+    assert len(inbox) == len(dict(inbox)) == 13 and "last@example.com" in dict(inbox)
+
+
 def main():
     relay = RelayServer(("127.0.0.1", RELAY_PORT), Relay)
     threading.Thread(target=relay.serve_forever, daemon=True).start()
@@ -205,6 +228,7 @@ def main():
         wait_until("the servers", lambda: all(map(is_up, PORTS)))
         emails_match_a_plain_model()
         the_largest_batch_is_alerted()
+        the_slowest_searches_are_alerted()
     finally:
         for server in servers:
             server.terminate()
