@@ -6,7 +6,7 @@ import server/http { SignedIn }
 import server/owned
 import server/verbs { Verbs }
 import ./access
-import ./delivery { Delivery }
+import ./progress { Delivery }
 import ./repeater { Repeater }
 
 pub fn add_routes(edit router: http.Router<Text>) { router.read("GET /alerts", list) }

@@ -1,31 +1,18 @@
-// The background job that emails an alert, at most once.
-//
-// An alert is marked `unconfirmed` just before the relay gets the line that completes its email,
-// and only a `waiting` alert can be marked. The mark is only undone by the try that made it, once
-// that knows that the relay didn't take the email. So a crash or a lost reply at that moment may
-// lose an email, but can't repeat one.
+// The background job that emails an alert, at most once. progress.stet says how.
 import codec
 import json { Json }
 import settings
 import smtp
-import sql { Row }
+import sql { Everyone, Row }
 import server/config
-import server/db { Tx }
+import server/db { Db, Tx }
 import server/jobs
 import server/jobs_sql { Queue }
 import server/mail
 import ./access { Alerts }
 import ./changes
+import ./progress { Progress, Step }
 import ./wording
-
-pub type Delivery =
-  | waiting
-  | unconfirmed  // The relay may have taken it.
-  | sent
-  | canceled  // Every search that matched was deleted first.
-  | failed    // The relay refused it, or didn't take it in time.
-
-pub Delivery is Json, Row
 
 const give_up_after = 7 * 24h
 
@@ -73,9 +60,6 @@ fn alert_at(key: AlertKey) -> sql.Writable<Alerts, sql.Everyone> {
   access.alerts_for_job().where("member_id = {key.member_id} and change_id = {key.change_id}")
 }
 
-// What a try leaves to be saved. `mark` tells that try's mark from any other's.
-type Outcome = nothing | ended(Delivery, mark: Text?) | deferred(mark: Text)
-
 data Waiting is Row { email: Text, search_names: List<Text> }
 
 fn find_waiting(key: AlertKey) -> Waiting? {
@@ -89,12 +73,13 @@ fn find_waiting(key: AlertKey) -> Waiting? {
     """)
 }
 
-fn send(mailer: Mailer, key: AlertKey) -> Outcome {
-  waiting = find_waiting(key) else return :nothing
-  if waiting.search_names.is_empty() { return :ended(:canceled, mark: none) }
+// One try. It returns the step that's left to be saved, if any.
+fn send(mailer: Mailer, key: AlertKey) -> Step? {
+  waiting = try find_waiting(key)
+  if waiting.search_names.is_empty() { return :end(:canceled, mark: none) }
 
   change = changes.get(key.change_id)
-  address = smtp.Address.parse_international(waiting.email) else return :ended(:failed, mark: none)
+  address = smtp.Address.parse_international(waiting.email) else return :end(:failed, mark: none)
   email = smtp.Mail {
     sender: smtp.Mailbox { name: "Repeater directory", address: mailer.sender },
     to: [smtp.Mailbox { name: "", address }],
@@ -106,41 +91,50 @@ fn send(mailer: Mailer, key: AlertKey) -> Outcome {
   var may_have_marked = false
   verdict = mail.try_send_smtp_if(mailer.relay, "", email, confirm: () => {
     may_have_marked = true
-    try_to_mark(key, mark)
+    db.transaction(tx => take_step(edit tx, key, :mark(mark)))
   })
 
   match verdict {
-    :done(_) => :ended(:sent, mark)
-    :give_up(_, _) => :ended(:failed, mark)
-    :outcome_unknown(_) => :nothing
+    :done(_) => :end(:sent, mark)
+    :give_up(_, _) => :end(:failed, mark)
+    :outcome_unknown(_) => none
     :retry(e) | :busy(e) => {
-      if Clock.now() - change.made_at >= give_up_after { return :ended(:failed, mark) }
+      if Clock.now() - change.made_at >= give_up_after { return :end(:failed, mark) }
 
       // Undoing a mark is left to `save`, which waits for the database if that's down.
-      if may_have_marked { return :deferred(mark) }
+      if may_have_marked { return :defer(mark) }
       fail e
     }
   }
 }
 
-fn try_to_mark(key: AlertKey, mark: Str) -> Bool {
-  db.transaction(tx => {
-    tx.execute_and_count(
-      "update {alert_at(key)} set delivery = 'unconfirmed', mark = {mark} where delivery = 'waiting'"
-    ) == 1
-  })
+fn save(owner: Text, edit tx: Tx, key: AlertKey, left: Step?) {
+  step = left else return
+  _ = take_step(edit tx, key, step)
+  if step is :defer(_) {
+    Emails {}.add(edit tx, owner, key, at: Clock.now() + wait_after_deferral)
+  }
 }
 
-fn save(owner: Text, edit tx: Tx, key: AlertKey, outcome: Outcome) {
-  match outcome {
-    :nothing => {}
-    :ended(delivery, mark) => tx.execute("""
-      update {alert_at(key)} set delivery = {delivery}, mark = null
-      where delivery = 'waiting' or mark = {mark}
-      """)
-    :deferred(mark) => {
-      tx.execute("update {alert_at(key)} set delivery = 'waiting', mark = null where mark = {mark}")
-      Emails {}.add(edit tx, owner, key, at: Clock.now() + wait_after_deferral)
-    }
+data StoredAlert { member_id: Int, change_id: Int, progress: Progress }
+StoredAlert is Row { keyed_by = ["member_id", "change_id"] }
+
+// Returns whether the step changed the alert. It can't if its member has been removed.
+fn take_step(edit tx: Tx, key: AlertKey, step: Step) -> Bool {
+  claim before Tx.save<Alerts, Everyone, StoredAlert>(_, _, was, now) {
+    last Tx.one<StoredAlert> returned some(read)
+      and was == read
+      and now == StoredAlert { ..was, progress: was.progress.after(step) }
   }
+
+  claim if succeeds {
+    result == any Tx.save<Alerts, Everyone, StoredAlert>(_, _, was, now) returned _ { was != now }
+  }
+
+  claim never uses Db.write except [Tx.save]
+
+  was = tx.one<StoredAlert>("select * from {alert_at(key)}") else return false
+  now = StoredAlert { ..was, progress: was.progress.after(step) }
+  tx.save(access.alerts_for_job(), was, now)
+  now != was
 }
