@@ -10,7 +10,7 @@ import server/jobs
 import server/jobs_sql { Queue }
 import server/mail
 import ./access { Alerts }
-import ./changes
+import ./changes { Change }
 import ./progress { Progress, Step }
 import ./wording
 
@@ -46,15 +46,19 @@ pub fn start(edit tx: Tx, member_id: Int, change_id: Int) {
 }
 
 pub fn run(mailer: Mailer) {
+  claim never uses network except [mail.try_send_smtp_if, Db]
+
   // `send` gives up by itself, so that the alert can say so.
   options = jobs.Options { give_up: :not_ever }
   Emails {}.run(
     :one_peer,
-    (_: Text, job: jobs.Job<AlertKey>) => send(mailer, job.value),
+    (_: Text, job: jobs.Job<AlertKey>) => send(mailer, job.value, new_mark()),
     save,
     options,
   )
 }
+
+fn new_mark() -> Text { codec.hex(Random.bytes(16)) }
 
 fn alert_at(key: AlertKey) -> sql.Writable<Alerts, sql.Everyone> {
   access.alerts_for_job().where("member_id = {key.member_id} and change_id = {key.change_id}")
@@ -73,8 +77,46 @@ fn find_waiting(key: AlertKey) -> Waiting? {
     """)
 }
 
+spec fn is_email_for(email: smtp.Mail, waiting: Waiting, change: Change) -> Bool {
+  email.to is [only]
+    and smtp.Address.parse_international(waiting.email) == only.address
+    and email.cc.is_empty()
+    and email.bcc.is_empty()
+    and wording.subject(change) returned email.subject
+    and wording.body(change, waiting.search_names) returned email.text
+}
+
 // One try. It returns the step that's left to be saved, if any.
-fn send(mailer: Mailer, key: AlertKey) -> Step? {
+fn send(mailer: Mailer, key: AlertKey, mark: Text) -> Step? {
+  // It offers one email, to this alert's member alone, about this change and their own searches.
+  claim mail.try_send_smtp_if.calls.size <= 1
+  claim before mail.try_send_smtp_if(_, _, email, _, _, _) {
+    any find_waiting(asked) returned found {
+      asked == key and found is some(waiting) and any changes.get(id) returned change {
+        id == key.change_id and is_email_for(email, waiting, change)
+      }
+    }
+  }
+
+  // It only makes and undoes its own mark, and only undoes that if the relay didn't take the email.
+  claim before take_step(_, marked, step) { marked == key and step == :mark(mark) }
+  claim if succeeds and result is some(:defer(undone)) {
+    undone == mark and mail.try_send_smtp_if returned (:retry(_) | :busy(_))
+  }
+
+  claim if succeeds {
+    (result is some(:end(:sent, _))) == (mail.try_send_smtp_if returned :done(_))
+  }
+
+  // The job only ends with nothing to save if no email is owed, or if the relay may have taken it.
+  claim if succeeds and result is none {
+    find_waiting returned none or mail.try_send_smtp_if returned :outcome_unknown(_)
+  }
+
+  claim if succeeds and result is some(:end(:canceled, _)) {
+    any find_waiting returned found { found is some(waiting) and waiting.search_names.is_empty() }
+  }
+
   waiting = try find_waiting(key)
   if waiting.search_names.is_empty() { return :end(:canceled, mark: none) }
 
@@ -87,9 +129,13 @@ fn send(mailer: Mailer, key: AlertKey) -> Step? {
     text: wording.body(change, waiting.search_names),
   }
 
-  mark = codec.hex(Random.bytes(16))
   var may_have_marked = false
   verdict = mail.try_send_smtp_if(mailer.relay, "", email, confirm: () => {
+    // The relay only gets the last line once this try's mark has been committed.
+    claim if succeeds and result {
+      db.transaction<Bool> returned true and take_step(_, key, :mark(mark)) returned true
+    }
+
     may_have_marked = true
     db.transaction(tx => take_step(edit tx, key, :mark(mark)))
   })
@@ -109,6 +155,9 @@ fn send(mailer: Mailer, key: AlertKey) -> Step? {
 }
 
 fn save(owner: Text, edit tx: Tx, key: AlertKey, left: Step?) {
+  claim before take_step(_, saved, step) { saved == key and left == step }
+  claim if succeeds and left is not none { take_step called }
+
   step = left else return
   _ = take_step(edit tx, key, step)
   if step is :defer(_) {

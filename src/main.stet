@@ -9,6 +9,7 @@ import system
 import server/config
 import server/db { Db, Tx }
 import server/http
+import server/mail
 import ./access { Role }
 import ./accounts
 import ./alerts
@@ -30,6 +31,10 @@ claim never uses fan_out.start except [edits.insert, edits.overwrite]
 
 // No other route stores a search, so none can skip the check of its fields.
 claim never uses access.editable_own_searches except [saved_searches.save, saved_searches.delete]
+
+// Only a try of the email job sends mail, or moves an alert on.
+claim never uses mail.try_send_smtp_if except [delivery.send]
+claim never uses delivery.take_step except [delivery.send, delivery.save]
 
 fn add_routes(edit router: http.Router<Text>, mailer: Mailer) {
   from mailer
