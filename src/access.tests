@@ -1,6 +1,6 @@
 import server/access_test { Customer }
 import server/scenarios { wait }
-import ./helpers { add_member, mount_tom, save_search, with_server }
+import ./helpers { add_member, admin, mount_tom, save_search, with_server }
 
 with scenarios
 
@@ -22,7 +22,7 @@ fn set_up_member(name: Str) -> Customer {
     _ = member.get("{path}?after={member.get("{path}?limit=1").text_at("next")}")
   }
 
-  Customer { people: [member] }
+  Customer { people: [member], staff: [admin()], staff_only: ["/accounts/*"] }
 }
 
 // This finds each route by itself, and fails if one member can see or change another's data.
@@ -37,6 +37,5 @@ test "each route keeps members apart" {
     // saved_searches.tests check that they show nothing of another member's.
     :shared_reply("GET /alerts"),
     :shared_reply("GET /searches/:id/repeaters"),
-    :untested("/accounts/*"),  // Only staff can call these, which accounts.tests covers.
   ])
 }

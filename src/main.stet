@@ -10,6 +10,7 @@ import server/config
 import server/db { Db, Tx }
 import server/http
 import server/mail
+import server/tables { OfMember }
 import ./access { Role }
 import ./accounts
 import ./alerts
@@ -35,6 +36,23 @@ claim never uses access.editable_own_searches except [saved_searches.save, saved
 // Only a try of the email job sends mail, or moves an alert on.
 claim never uses mail.try_send_smtp_if except [delivery.send]
 claim never uses delivery.take_step except [delivery.send, delivery.save]
+
+// Apart from these, a statement only reaches the searches, alerts and account of whoever is signed
+// in. `column` only tells the library which column has a table's ids.
+claim never uses OfMember.whole except [
+  access.sign_in,
+  access.accounts_for_staff,
+  access.Searches.column,
+  access.searches_for_job,
+  access.alerts_for_job,
+  access.accounts_for_job,
+]
+
+// No request reaches the last three, except to note the last search's id on a change.
+claim never uses access.last_search_id except [changes.record]
+claim never uses access.searches_for_job except [fan_out.run, delivery.run, access.last_search_id]
+claim never uses access.alerts_for_job except [fan_out.run, delivery.run]
+claim never uses access.accounts_for_job except [delivery.run]
 
 fn add_routes(edit router: http.Router<Text>, mailer: Mailer) {
   from mailer
