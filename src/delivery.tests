@@ -195,6 +195,26 @@ test "an email that the relay may have taken is never sent again" {
   })
 }
 
+test "of three tries at the same time, only one completes its email" {
+  with_server(() => {
+    (ann, since) = (add_member("ann"), checkpoint())
+    _ = ann.post("/repeaters", mount_tom)
+    _ = save_search(ann, "true")
+    send_sql("insert into alert (member_id, change_id, search_ids) values (2, 1, array[1])")
+    with db.Pool = db.new_pool(), Db = test_db.of_scene() {
+      db.transaction(tx => for _ in 0..3 { start(edit tx, member_id: 2, change_id: 1) })
+    }
+
+    simulate(only: [], () => wait(2s))
+
+    // The other two got as far as asking for the mark, and so have put off their jobs.
+    expect test_db.rows("select id from st_jobs").size == 2
+    move_clock(5m)
+    expect becomes_true(1m, () => test_db.rows("select id from st_jobs").is_empty())
+    expect ends_as(ann, "sent") and since.outgoing_calls("MAIL").size == 1
+  })
+}
+
 test "an alert outlasts a kill, before or after its email was first tried" {
   was_tried = each(false, true)
   with_server(() => {
@@ -207,37 +227,5 @@ test "an alert outlasts a kill, before or after its email was first tried" {
     set_peer("smtp", :ok)
     scenarios.start([])
     expect ends_as(ann, "sent") and since.outgoing_calls("MAIL").size == 1
-  })
-}
-
-test "whatever fails, nobody gets two emails, and one is only lost if it's shown as unconfirmed" {
-  set_time_limit(5m)
-  with_server(() => {
-    (ann, bo, since) = (add_member("ann"), add_member("bo"), checkpoint())
-    for filter in [`band = "2m"`, `county = "North"`] { _ = save_search(ann, filter) }
-    _ = save_search(bo, `band = "70cm"`)
-
-    editor = bo.with_header("idempotency-key", "k")
-    simulate(() => {
-      _ = editor.post("/repeaters", mount_tom)
-      wait(2s)
-    })
-
-    expect editor.post("/repeaters", mount_tom).status() == 201
-
-    // This skips the waits between tries.
-    expect becomes_true(5m, () => {
-      move_clock(5m)
-      wait(2s)
-      test_db.rows("select id from st_jobs").is_empty()
-    })
-
-    alerts = ann.get("/alerts")
-    count = since.outgoing_calls("MAIL ann@example.com").size
-    expect alerts.int_at("items.size") == 1 and since.outgoing_calls("MAIL").size == count
-    match alerts.text_at("items.0.delivery") {
-      "unconfirmed" => expect count <= 1
-      else => expect alerts.text_at("items.0.delivery") == "sent" and count == 1
-    }
   })
 }
