@@ -3,7 +3,7 @@ import tasks
 import server/scenarios
 import server/test_db
 import ./band_plan { Segment }
-import ./fields
+import ./fields { Field }
 import ./helpers { add_member, harbor, mount_tom, send_sql, with_server }
 import ./repeater { Repeater }
 import ./search
@@ -218,6 +218,46 @@ test "a search finds the same entries in SQL as it does in memory" {
         expect parsed.filter.matches(fields.record_of(entry)) == ids.has(entry.id.value)
       }
     }
+  })
+}
+
+// A search that's saved but can't be decided in memory would show entries and never alert anyone.
+test "every comparison that's accepted is decided in memory, as it is in SQL" {
+  set_time_limit(5m)
+  field = each(Field.all)
+  with_server(() => {
+    ann = add_member("ann")
+    outside = mount_tom.replace("146940000", `70400000,"split":true,"status":"off_air"`)
+    for body in [mount_tom, harbor, outside.replace("North", `Î_%\\`).replace("88.5", "mount%")] {
+      _ = ann.post("/repeaters", body)
+    }
+
+    entries = listed(ann, "")
+    numbers = ["2", "-600000", "146940000.0", "-599999.5", "9223372036854775807", "1e30"]
+    texts = [`""`, `"2m"`, `"FM"`, `"on_air"`, `"88.5"`, `"mount%"`, `"_"`, `"%\\"`, `"î"`, `"Î_"`]
+    others = ["null", "true", "2026-12-17"]
+    values: List<Str> = numbers[..] + texts + others
+    var tests = values.flat_map(value => ["in ({value})", "not in ({value}, null)"])
+    for operator in ["=", "!=", "<", "<=", ">", ">=", "contains", "starts_with", "like"] {
+      for other in values + Field.all.map(other => other.name) { tests.push("{operator} {other}") }
+    }
+
+    var accepted = 0
+    for test_text in tests {
+      text = "{field.name} {test_text}"
+      reply = ann.get("/repeaters?filter={text.percent_encode()}")
+      if reply.status() == 400 { continue }
+
+      accepted += 1
+      found = json.parse(reply.body).at("items").decode<List<Repeater>>()
+      parsed = search.parse(text)
+      for entry in entries {
+        expect (text, parsed.filter.matches(fields.record_of(entry)))
+          == (text, some(found.has(entry)))
+      }
+    }
+
+    expect accepted >= 10
   })
 }
 
