@@ -47,6 +47,7 @@ pub fn start(edit tx: Tx, member_id: Int, change_id: Int) {
 
 pub fn run(mailer: Mailer) {
   claim never uses network except [mail.try_send_smtp_if, Db]
+  claim never uses Db.write except [take_step]
 
   // `send` gives up by itself, so that the alert can say so.
   options = jobs.Options { give_up: :not_ever }

@@ -134,13 +134,16 @@ test "an email that the relay defers is sent later, and one that it refuses isn'
   })
 }
 
-// Plays a relay by hand until it's been sent an email, and returns that with no answer given.
-fn read_email() -> Text {
+// Plays a relay by hand, up to where it would ask for an email's text.
+fn accept_recipient() {
   listen_at("relay", 2525)
   for answer in ["220 ready", "250 hello", "250 sender", "250 recipient"] {
     _ = write("relay", "{answer}\r\n", 10s)
   }
+}
 
+// Asks for the text, and returns it with no answer given.
+fn read_email() -> Text {
   write("relay", "354 go on\r\n", 2s).map(reply => copy reply.body).join("")
 }
 
@@ -150,6 +153,7 @@ test "an email that's deferred after the relay has read all of it is offered aga
     _ = save_search(ann, "true")
     _ = ann.post("/repeaters", mount_tom)
     for (answer, delivery) in [("451 try later", "waiting"), ("250 taken", "sent")] {
+      accept_recipient()
       expect read_email().ends_with("\r\n.\r\n")
       expect ann.get("/alerts").text_at("items.0.delivery") == "unconfirmed"
       _ = write("relay", "{answer}\r\n", 2s)
@@ -157,6 +161,18 @@ test "an email that's deferred after the relay has read all of it is offered aga
       expect ends_as(ann, delivery)
       move_clock(5m)
     }
+  })
+}
+
+test "an email isn't completed if its member is removed as it's being sent" {
+  with_relay("127.0.0.1:2525", is_local: true, () => {
+    ann = add_member("ann")
+    _ = save_search(ann, "true")
+    _ = ann.post("/repeaters", mount_tom)
+    accept_recipient()
+    expect admin().delete("/accounts/2").status() == 204
+    email = read_email()
+    expect email.contains("ann@example.com") and not email.ends_with("\r\n.\r\n")
   })
 }
 

@@ -4,7 +4,7 @@ import error
 import json { Json }
 import sql { Everyone, Row }
 import tasks
-import server/db { Tx }
+import server/db { Db, Tx }
 import server/jobs
 import server/jobs_sql { Queue }
 import ./access { Alerts }
@@ -37,6 +37,8 @@ pub fn start(edit tx: Tx, change_id: Int) { add(edit tx, Batch { change_id, afte
 fn add(edit tx: Tx, batch: Batch) { Batches {}.add(edit tx, "{batch.change_id}", batch) }
 
 pub fn run() {
+  claim never uses Db.write except [add_alert]
+
   options = jobs.Options {
     give_up: :not_ever,
     max_concurrent: 4,
@@ -187,6 +189,8 @@ fn add_alert(edit tx: Tx, alert: NewAlert) {
     Tx.insert<Alerts, Everyone, NewAlert> called
       and delivery.start(_, alert.member_id, alert.change_id) called
   }
+
+  claim never uses Db.write except [Tx.insert]
 
   tx.insert(access.alerts_for_job(), alert)
   delivery.start(edit tx, alert.member_id, alert.change_id)
