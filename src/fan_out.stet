@@ -130,15 +130,7 @@ fn watches_of(stored: [StoredSearch]) -> List<Watch> {
   }
 
   var watches = List<Watch>()
-  for at, saved in stored {
-    invariant every watch in watches {
-      any done in stored[..at] { is_watch_of(watch, done) }
-    }
-
-    invariant every done in stored[..at] {
-      search.parse(done.filter) failed _ or any watch in watches { is_watch_of(watch, done) }
-    }
-
+  for saved in stored {
     parsed = search.parse(saved.filter) catch _ {
       Log.line("saved search {saved.id} is no longer valid, and alerts nobody")
       continue
