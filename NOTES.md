@@ -3,13 +3,17 @@
 ## Open questions
 - **Which band plan?** SPEC.md names none, and plans differ by region. This one is modeled on the
   usual US plan, and is fixed in src/band_plan.stet. If a later plan disagrees with stored entries,
-  the same release has to correct them or mark them split.
+  the same release has to correct them or mark them split. It also has to replace the database's copy
+  of the plan, which is a constraint in src/database.stet.
 - **May a split have an output that no segment holds?** Yes, since SPEC.md exempts a split from the
   plan. That also lets a mistyped frequency in, if the entry is marked split.
 - **Is a lost email better than a second copy?** SPEC.md says "at most once", so yes. If it can't be
   known whether the relay took an email, it isn't sent again, and the alert stays `unconfirmed`.
 - **Who is a member?** Whoever staff add. There's no sign-up, and staff's word is taken for an
   address. All clubs share the one directory, and any member may edit any entry.
+- **May members learn how many searches the others save?** For now, yes. Searches are numbered in one
+  sequence, so the gaps in my ids count everyone else's. They don't show whose, or what they say.
+- **Does rule 7 bind staff?** No. They see every address, and can give themselves any member's token.
 
 ## What must always hold
 1. An entry's input frequency is its output frequency plus its offset.
@@ -33,6 +37,8 @@
 - A member may have 100 searches, of up to 2,000 characters each.
 - A search that compares different kinds of value, as `tone = 88.5` does, is refused. One with a value
   that no entry can have, as in `mode = "DMR"`, is saved and matches nothing.
+- Very slow searches, such as hundreds of `like` tests on long text, delay other members' alerts by up
+  to a few seconds for each member who has them, on each change. They don't stop them.
 - A stored search that a later release can't read is logged, and alerts nobody.
 - The admin's account can't be removed, and needs an address before it can save a search.
 - Removing a member deletes their searches and alerts. Otherwise alerts are kept for good.
