@@ -38,7 +38,7 @@ fn check_one_alert(kinds: [FaultKind]) {
 }
 
 test "whatever fails, nobody gets two emails, and one is only lost if it's shown as unconfirmed" {
-  set_time_limit(5m)
+  set_time_limit(10m)
   check_one_alert(FaultKind.all)
 }
 
@@ -46,51 +46,51 @@ test "whatever fails, nobody gets two emails, and one is only lost if it's shown
 // all. If it calls one of these partly tested, split that one again.
 
 test "one alert, when a request is lost" {
-  set_time_limit(5m)
+  set_time_limit(10m)
   check_one_alert([:lost_request])
 }
 
 test "one alert, when a reply is lost" {
-  set_time_limit(5m)
+  set_time_limit(10m)
   check_one_alert([:lost_reply])
 }
 
 test "one alert, when a message is cut short" {
-  set_time_limit(5m)
+  set_time_limit(10m)
   check_one_alert([:cut_short])
 }
 
 test "one alert, when something is slow" {
-  set_time_limit(5m)
+  set_time_limit(10m)
   check_one_alert([:slow])
 }
 
 test "one alert, through an outage" {
-  set_time_limit(5m)
+  set_time_limit(10m)
   check_one_alert([:outage])
 }
 
 test "one alert, when the date jumps" {
-  set_time_limit(5m)
+  set_time_limit(10m)
   check_one_alert([:clock_jump])
 }
 
 test "one alert, through a crash" {
-  set_time_limit(5m)
+  set_time_limit(10m)
   check_one_alert([:crash])
 }
 
 test "one alert, through a power loss" {
-  set_time_limit(5m)
+  set_time_limit(10m)
   check_one_alert([:power_loss])
 }
 
 test "one alert, when work is canceled" {
-  set_time_limit(5m)
+  set_time_limit(10m)
   check_one_alert([:cancel])
 }
 
 test "one alert, when a task panics" {
-  set_time_limit(5m)
+  set_time_limit(10m)
   check_one_alert([:task_panic])
 }

@@ -10,7 +10,7 @@ import server/config
 import server/db { Db, Tx }
 import server/http
 import server/mail
-import server/tables { OfMember }
+import server/tables { OfMember, Shared }
 import ./access { Role }
 import ./accounts
 import ./alerts
@@ -25,6 +25,7 @@ import ./saved_searches
 // Every route and job writes entries through these two, which only take one that fits the band
 // plan.
 claim never uses access.editable_repeaters except [edits.insert, edits.overwrite]
+claim never uses Shared.rows except [access.repeaters, access.editable_repeaters, access.changes]
 
 // No change is recorded, and so nobody is alerted, without one of those writes.
 claim never uses changes.record except [edits.insert, edits.overwrite]
@@ -32,6 +33,7 @@ claim never uses fan_out.start except [edits.insert, edits.overwrite]
 
 // No other route stores a search, so none can skip the check of its fields.
 claim never uses access.editable_own_searches except [saved_searches.save, saved_searches.delete]
+claim never uses OfMember.writable except [access.editable_own_searches]
 
 // Only a try of the email job sends mail, or moves an alert on.
 claim never uses mail.try_send_smtp_if except [delivery.send]
