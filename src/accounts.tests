@@ -1,5 +1,5 @@
 import server/scenarios { anonymous }
-import ./helpers { add_member, admin, with_server }
+import ./helpers { add_member, admin, with_server, with_token }
 
 with scenarios
 
@@ -36,5 +36,14 @@ test "staff can remove any member but the admin" {
     expect admin().delete("/accounts/1").status() == 409
     expect admin().delete("/accounts/2").status() == 204
     expect ann.get("/repeaters").status() == 401
+  })
+}
+
+test "staff can't give themselves a token for the admin" {
+  with_server(() => {
+    _ = admin().post("/accounts", `{"name":"eve","email":"eve@example.com","role":"staff"}`)
+    eve = with_token("eve", admin().post("/accounts/2/token", "").text_at("token"))
+    asked = eve.post("/accounts/1/token", "")
+    expect asked.status() == 409 and asked.text_at("code") == "is_admin"
   })
 }
