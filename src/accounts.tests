@@ -1,5 +1,6 @@
+import json
 import server/scenarios { anonymous }
-import ./helpers { add_member, admin, with_server, with_token }
+import ./helpers { add_member, admin, admin_token, with_server, with_token }
 
 with scenarios
 
@@ -45,5 +46,49 @@ test "staff can't give themselves a token for the admin" {
     eve = with_token("eve", admin().post("/accounts/2/token", "").text_at("token"))
     asked = eve.post("/accounts/1/token", "")
     expect asked.status() == 409 and asked.text_at("code") == "is_admin"
+  })
+}
+
+// Their ids are 1, 2 and 3.
+type Holder = admin | staff | member
+type KeyChange = ask_for_token(Holder) | remove(Holder) | change_admin_setting
+type KeyChanges = List<KeyChange> where it.size <= 6
+
+test "only an account's latest token works, and none once it's removed" (changes: KeyChanges) {
+  set_time_limit(5m)
+  with_server(() => {
+    for role in ["staff", "member"] {
+      account = json.object().put("name", role).put("email", "{role}@example.com").put("role", role)
+      expect admin().post("/accounts", account.finish()).status() == 201
+    }
+
+    var setting: Text = admin_token, given: List<Text> = [admin_token]
+    var latest = Map<Holder, Text>.of_pairs([(:admin, admin_token)])
+    for at, change in changes {
+      staff = with_token("admin", setting)
+      match change {
+        :ask_for_token(holder) => {
+          reply = staff.post("/accounts/{Int(holder) + 1}/token", "")
+          if reply.status() == 201 {
+            latest[holder] = reply.text_at("token")
+            given.push(reply.text_at("token"))
+          }
+        }
+        :remove(holder) => if staff.delete("/accounts/{Int(holder) + 1}").status() == 204 {
+          _ = latest.swap_remove(holder)
+        }
+        :change_admin_setting => {
+          setting = "{admin_token}-{at}"
+          scenarios.start(["ADMIN_TOKEN={setting}"])
+          latest[:admin] = setting
+          given.push(setting)
+        }
+      }
+
+      for token in given {
+        expect with_token("holder", token).get("/band-plan").status()
+          == if latest.values().has(token) { 200 } else { 401 }
+      }
+    }
   })
 }

@@ -8,7 +8,7 @@ import server/test_db
 import ./database
 import ./main
 
-const admin_token: Str = "the-admin-token-for-tests"
+pub const admin_token: Str = "the-admin-token-for-tests"
 
 pub fn with_server(scene: fn()) {
   with_relay(mail_relay_address("smtp"), is_local: false, scene)
