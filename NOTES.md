@@ -40,7 +40,8 @@
 - Very slow searches, such as hundreds of `like` tests on long text, delay other members' alerts by up
   to a few seconds for each member who has them, on each change. They don't stop them.
 - A stored search that a later release can't read is logged, and alerts nobody.
-- The admin's account can't be removed, and needs an address before it can save a search.
+- The admin's account can't be removed or given a token, and needs an address before it can save a
+  search. Any other account's new token ends its last one.
 - Removing a member deletes their searches and alerts. Otherwise alerts are kept for good.
 - An email goes to the address that the member has when it's sent. Emails may arrive out of order,
   so each has the time of its change.

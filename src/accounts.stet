@@ -59,6 +59,10 @@ fn remove_account(staff: Staff<Text>, edit tx: Tx, id: Int) {
 
 // The account's last token stops working. `must_change` fails with 404 if no row matches.
 fn replace_token(staff: Staff<Text>, edit tx: Tx, id: Int) -> http.Response {
+  if id == access.admin_id {
+    fail error.conflict("The admin's token is the setting ADMIN_TOKEN.", code: "is_admin")
+  }
+
   token = auth.new_token()
   tx.must_change(
     "update {access.accounts_for_staff(staff)} set token_hash = {token.hash} where id = {id}"

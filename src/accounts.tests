@@ -1,6 +1,10 @@
 import json
+import server/db { Schema }
 import server/scenarios { anonymous }
-import ./helpers { add_member, admin, admin_token, with_server, with_token }
+import server/test_db
+import ./database { Migrations }
+import ./helpers { add_member, admin, admin_token, send_sql, with_server, with_token }
+import ./main
 
 with scenarios
 
@@ -46,6 +50,20 @@ test "staff can't give themselves a token for the admin" {
     eve = with_token("eve", admin().post("/accounts/2/token", "").text_at("token"))
     asked = eve.post("/accounts/1/token", "")
     expect asked.status() == 409 and asked.text_at("code") == "is_admin"
+  })
+}
+
+test "an upgrade ends a token that was stored for the admin, and the database takes no other" {
+  steps = Migrations.steps
+  settings: [Str] = ["ADMIN_TOKEN={admin_token}", "MAIL_FROM=alerts@example.com", "SMTP=log"]
+  inserts: Sql = """
+    update account set token_hash = sha256('kept by eve');
+    insert into account (name, role, token_hash) values ('ann', 'member', sha256('given to ann'))
+    """
+  test_db.run(main.main, steps[..11], settings: settings, inserts: [inserts], () => {
+    expect with_token("eve", "kept by eve").get("/band-plan").status() == 401
+    expect with_token("ann", "given to ann").get("/band-plan").status() == 200
+    expect send_sql("update account set token_hash = sha256('another') where id = 1") fails _
   })
 }
 

@@ -99,5 +99,14 @@ pub Migrations is db.Schema {
       "validate_offset_check",
       "alter table repeater validate constraint offset_is_standard_or_split",
     ).ignorable(),
+    // The admin's only token is ADMIN_TOKEN. A stored one would outlast a change of that.
+    db.step(
+      "add_admin_token_check",
+      """
+        alter table account add constraint admin_has_no_stored_token
+          check (id <> 1 or token_hash is null) not valid;
+        update account set token_hash = null where id = 1
+        """,
+    ).ignorable(),
   ]
 }
