@@ -176,6 +176,18 @@ test "an email isn't completed if its member is removed as it's being sent" {
   })
 }
 
+test "an email isn't completed to an address that was replaced as it was being sent" {
+  with_relay("127.0.0.1:2525", is_local: true, () => {
+    ann = add_member("ann")
+    _ = save_search(ann, "true")
+    _ = ann.post("/repeaters", mount_tom)
+    accept_recipient()
+    expect admin().put("/accounts/2/email", `{"email":"ann@example.org"}`).status() == 204
+    email = read_email()
+    expect email.contains("ann@example.com") and not email.ends_with("\r\n.\r\n")
+  })
+}
+
 test "an email isn't completed until its mark has been saved" {
   with_server(() => {
     (ann, since) = (add_member("ann"), checkpoint())
