@@ -134,12 +134,17 @@ test "an email that the relay defers is sent later, and one that it refuses isn'
   })
 }
 
+// What a relay says before it asks for an email's text.
+const opening: List<Text> = ["220 ready", "250 hello", "250 sender", "250 recipient"]
+
+fn say(answers: [Text]) {
+  for answer in answers { _ = write("relay", "{answer}\r\n", 10s) }
+}
+
 // Plays a relay by hand, up to where it would ask for an email's text.
 fn accept_recipient() {
   listen_at("relay", 2525)
-  for answer in ["220 ready", "250 hello", "250 sender", "250 recipient"] {
-    _ = write("relay", "{answer}\r\n", 10s)
-  }
+  say(opening)
 }
 
 // Asks for the text, and returns it with no answer given.
@@ -185,6 +190,66 @@ test "an email isn't completed to an address that was replaced as it was being s
     expect admin().put("/accounts/2/email", `{"email":"ann@example.org"}`).status() == 204
     email = read_email()
     expect email.contains("ann@example.com") and not email.ends_with("\r\n.\r\n")
+  })
+}
+
+// Plays the rest of a relay's part, and returns the email if the server completes it.
+fn take_email() -> Text? {
+  email = read_email()
+  is_complete = email.ends_with("\r\n.\r\n")
+  if is_complete { say(["250 taken"]) }
+  close("relay")
+  if is_complete { email } else { none }
+}
+
+type Meanwhile = nothing | new_address | one_search_deleted | both_deleted | member_removed
+
+test "whatever changes during a try, an email has the address and searches of when it's completed" {
+  set_time_limit(5m)
+  (meanwhile, said) = (each(Meanwhile.all), each(1..=opening.size))
+  with_relay("127.0.0.1:2525", is_local: true, () => {
+    ann = add_member("ann")
+    for name in ["Home", "Work"] { _ = save_search(ann, "true", name) }
+    _ = ann.post("/repeaters", mount_tom)
+    listen_at("relay", 2525)
+    say(opening[..said])
+
+    var address: Text = "ann@example.com", names: List<Str> = ["- Home", "- Work"]
+    match meanwhile {
+      :nothing => {}
+      :new_address => {
+        _ = admin().put("/accounts/2/email", `{"email":"ann@example.org"}`)
+        address = "ann@example.org"
+      }
+      :one_search_deleted => {
+        _ = ann.delete("/searches/1")
+        names = ["- Work"]
+      }
+      :both_deleted => {
+        for id in 1..=2 { _ = ann.delete("/searches/{id}") }
+        names = []
+      }
+      :member_removed => {
+        _ = admin().delete("/accounts/2")
+        names = []
+      }
+    }
+
+    say(opening[said..])
+    var taken = take_email()
+    move_clock(5m)
+    if taken is none and not names.is_empty() {
+      accept_recipient()
+      taken = take_email()
+    }
+
+    expect (taken is none) == names.is_empty()
+    if taken is some(email) {
+      expect email.contains(address)
+        and email.lines().filter(line => line.starts_with("- ")) == names
+    }
+
+    expect becomes_true(10s, () => test_db.rows("select id from st_jobs").is_empty())
   })
 }
 
