@@ -67,8 +67,8 @@ fn alert_at(key: AlertKey) -> sql.Writable<Alerts, sql.Everyone> {
 
 data Waiting is Row { email: Text, search_names: List<Text> }
 
-fn find_waiting(key: AlertKey) -> Waiting? {
-  db.one<Waiting>("""
+fn find_waiting(edit tx: Tx, key: AlertKey) -> Waiting? {
+  tx.one<Waiting>("""
     select account.email, array(
       select saved_search.name from {access.searches_for_job()}
       where saved_search.member_id = alert.member_id and saved_search.id = any(alert.search_ids)
@@ -92,7 +92,7 @@ fn send(mailer: Mailer, key: AlertKey, mark: Text) -> Step? {
   // It offers one email, to this alert's member alone, about this change and their own searches.
   claim mail.try_send_smtp_if.calls.size <= 1
   claim before mail.try_send_smtp_if(_, _, email, _, _, _) {
-    any find_waiting(asked) returned found {
+    any find_waiting(_, asked) returned found {
       asked == key and found is some(waiting) and any changes.get(id) returned change {
         id == key.change_id and is_email_for(email, waiting, change)
       }
@@ -118,7 +118,7 @@ fn send(mailer: Mailer, key: AlertKey, mark: Text) -> Step? {
     any find_waiting returned found { found is some(waiting) and waiting.search_names.is_empty() }
   }
 
-  waiting = try find_waiting(key)
+  waiting = try db.snapshot(tx => find_waiting(edit tx, key))
   if waiting.search_names.is_empty() { return :end(:canceled, mark: none) }
 
   change = changes.get(key.change_id)
@@ -134,11 +134,11 @@ fn send(mailer: Mailer, key: AlertKey, mark: Text) -> Step? {
   verdict = mail.try_send_smtp_if(mailer.relay, "", email, confirm: () => {
     // The relay only gets the last line once this try's mark has been committed.
     claim if succeeds and result {
-      db.transaction<Bool> returned true and take_step(_, key, :mark(mark)) returned true
+      db.transaction<Bool> returned true and mark_if_current(_, key, waiting, mark) returned true
     }
 
     may_have_marked = true
-    db.transaction(tx => take_step(edit tx, key, :mark(mark)))
+    db.transaction(tx => mark_if_current(edit tx, key, waiting, mark))
   })
 
   match verdict {
@@ -153,6 +153,16 @@ fn send(mailer: Mailer, key: AlertKey, mark: Text) -> Step? {
       fail e
     }
   }
+}
+
+// The relay may have taken a while to get this far. If the member's address or searches have
+// changed since the email was worded, it's dropped, and a later try words another.
+fn mark_if_current(edit tx: Tx, key: AlertKey, worded_from: Waiting, mark: Text) -> Bool {
+  claim if succeeds and result {
+    find_waiting(_, key) returned some(worded_from) and take_step(_, key, :mark(mark)) returned true
+  }
+
+  find_waiting(edit tx, key) == worded_from and take_step(edit tx, key, :mark(mark))
 }
 
 fn save(owner: Text, edit tx: Tx, key: AlertKey, left: Step?) {

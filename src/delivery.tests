@@ -237,6 +237,7 @@ test "whatever changes during a try, an email has the address and searches of wh
 
     say(opening[said..])
     var taken = take_email()
+    wait(2s)  // so that a try that was dropped has been put off before the clock moves
     move_clock(5m)
     if taken is none and not names.is_empty() {
       accept_recipient()
