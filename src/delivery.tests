@@ -202,6 +202,19 @@ fn take_email() -> Text? {
   if is_complete { email } else { none }
 }
 
+test "an email is sent through a relay that takes half a minute to greet" {
+  with_relay("127.0.0.1:2525", is_local: true, () => {
+    ann = add_member("ann")
+    _ = save_search(ann, "true")
+    listen_at("relay", 2525)
+    _ = ann.post("/repeaters", mount_tom)
+    _ = write("relay", "", 2s)
+    wait(30s)
+    say(opening)
+    expect take_email() is not none and ends_as(ann, "sent")
+  })
+}
+
 type Meanwhile = nothing | new_address | one_search_deleted | both_deleted | member_removed
 
 test "whatever changes during a try, an email has the address and searches of when it's completed" {
