@@ -215,6 +215,36 @@ test "an email is sent through a relay that takes half a minute to greet" {
   })
 }
 
+// RFC 5321 gives a relay five minutes for an answer, and ten for the last.
+test "one try sends an email, whichever of the relay's answers are slow" {
+  set_time_limit(5m)
+  delays: List<Duration> = each(
+    [290s, 0s, 0s, 0s, 0s, 0s],
+    [0s, 290s, 0s, 0s, 0s, 0s],
+    [0s, 0s, 290s, 0s, 0s, 0s],
+    [0s, 0s, 0s, 290s, 0s, 0s],
+    [0s, 0s, 0s, 0s, 290s, 0s],
+    [0s, 0s, 0s, 0s, 0s, 590s],
+    [1m, 1m, 1m, 1m, 1m, 1m],
+  )
+  with_relay("127.0.0.1:2525", is_local: true, () => {
+    (ann, since) = (add_member("ann"), checkpoint())
+    _ = save_search(ann, "true")
+    listen_at("relay", 2525)
+    _ = ann.post("/repeaters", mount_tom)
+    _ = write("relay", "", 2s)
+    for at, answer in opening + ["354 go on", "250 taken"] {
+      wait(delays[at])
+      say([copy answer])
+    }
+
+    close("relay")
+    wait(2s)
+    expect ann.get("/alerts").text_at("items.0.delivery") == "sent"
+    expect not since.was_logged("will be retried")
+  })
+}
+
 type Meanwhile = nothing | new_address | one_search_deleted | both_deleted | member_removed
 
 test "whatever changes during a try, an email has the address and searches of when it's completed" {
