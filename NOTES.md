@@ -45,6 +45,8 @@
 - Removing a member deletes their searches and alerts. Otherwise alerts are kept for good.
 - An email goes to the address that the member has when it's sent. Emails may arrive out of order,
   so each has the time of its change.
+- The relay has five minutes for each answer and ten for its last, as SMTP allows, and a try has 15
+  minutes to reach that one. So a relay that hangs can hold up other emails for as long.
 - An alert's `delivery` is `waiting` until it's `sent` or `unconfirmed`. It's `canceled` if all the
   searches that matched were deleted first. It's `failed` if the relay refused the email, or was
   still not taking it a week after the change.

@@ -19,6 +19,9 @@ const give_up_after = 7 * 24h
 // The wait after a relay has been given a whole email, and hasn't taken it.
 const wait_after_deferral = 5m
 
+// These are SMTP's own. A try's default is 20 s for an answer, which a slow relay would never meet.
+const smtp_time_limits = mail.Options {}
+
 pub type Mailer { relay: mail.Relay, sender: smtp.Address }
 
 pub fn Mailer.from_settings() -> Mailer {
@@ -50,7 +53,7 @@ pub fn run(mailer: Mailer) {
   claim never uses Db.write except [take_step]
 
   // `send` gives up by itself, so that the alert can say so.
-  options = jobs.Options { give_up: :not_ever }
+  options = jobs.Options { give_up: :not_ever, try_timeout: mail.try_timeout }
   Emails {}.run(
     :one_peer,
     (_: Text, job: jobs.Job<AlertKey>) => send(mailer, job.value, new_mark()),
@@ -131,7 +134,7 @@ fn send(mailer: Mailer, key: AlertKey, mark: Text) -> Step? {
   }
 
   var may_have_marked = false
-  verdict = mail.try_send_smtp_if(mailer.relay, "", email, confirm: () => {
+  verdict = mail.try_send_smtp_if(mailer.relay, "", email, smtp_time_limits, confirm: () => {
     // The relay only gets the last line once this try's mark has been committed.
     claim if succeeds and result {
       db.transaction<Bool> returned true and mark_if_current(_, key, waiting, mark) returned true
