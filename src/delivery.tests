@@ -366,3 +366,14 @@ test "an alert outlasts a kill, before or after its email was first tried" {
     expect ends_as(ann, "sent") and since.outgoing_calls("MAIL").size == 1
   })
 }
+
+test "an email that the relay refuses is logged, with the relay's reason" {
+  with_server(() => {
+    (ann, since) = (add_member("ann"), checkpoint())
+    _ = save_search(ann, "true")
+    set_peer("smtp", :status(550))
+    _ = ann.post("/repeaters", mount_tom)
+    expect ends_as(ann, "failed")
+    expect since.log_lines().any(line => line.contains("member 2") and line.contains("550"))
+  })
+}
