@@ -377,3 +377,43 @@ test "an email that the relay refuses is logged, with the relay's reason" {
     expect since.log_lines().any(line => line.contains("member 2") and line.contains("550"))
   })
 }
+
+type Mishap = refused | deferred | still_deferred_after_a_week | hung_up | server_killed
+
+test "each way of not sending an email is logged, without the member's address" {
+  mishap = each(Mishap.all)
+  with_relay("127.0.0.1:2525", is_local: true, () => {
+    (ann, since) = (add_member("ann"), checkpoint())
+    _ = save_search(ann, "true")
+    _ = ann.post("/repeaters", mount_tom)
+    accept_recipient()
+    expect read_email().ends_with("\r\n.\r\n")
+    match mishap {
+      :refused => say(["552 5.3.4 too large for <ann@example.com>"])
+      :deferred => say(["451 4.3.0 <ann@example.com> try later"])
+      :still_deferred_after_a_week => {
+        move_clock(7 * 24h)
+        say(["451 4.3.0 <ann@example.com> try later"])
+      }
+      :hung_up => {}
+      :server_killed => {
+        kill()
+        scenarios.start([])
+      }
+    }
+
+    close("relay")
+    (delivery, logged) = match mishap {
+      :refused => ("failed", ["552", "has failed"][..])
+      :deferred => ("waiting", ["451"][..])
+      :still_deferred_after_a_week => ("failed", ["451", "has failed"][..])
+      :hung_up | :server_killed => ("unconfirmed", ["is unconfirmed"][..])
+    }
+
+    wait(30s)
+    expect ann.get("/alerts").text_at("items.0.delivery") == delivery
+    lines = since.log_lines().filter(line => line.contains("member 2 about change 1"))
+    for words in logged { expect lines.any(line => line.contains(words)) }
+    expect not since.was_logged("ann@example.com")
+  })
+}
