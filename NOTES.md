@@ -50,3 +50,5 @@
 - An alert's `delivery` is `waiting` until it's `sent` or `unconfirmed`. It's `canceled` if all the
   searches that matched were deleted first. It's `failed` if the relay refused the email, or was
   still not taking it a week after the change.
+- The log has the relay's reason for each try that didn't send an email, and a line for each alert
+  that's left `failed` or `unconfirmed`. Those have the ids of the member and the change, and no address.

@@ -11,7 +11,7 @@ import server/jobs_sql { Queue }
 import server/mail
 import ./access { Alerts }
 import ./changes { Change }
-import ./progress { Progress, Step }
+import ./progress { Delivery, Progress, Step }
 import ./wording
 
 const give_up_after = 7 * 24h
@@ -35,6 +35,10 @@ pub fn Mailer.from_settings() -> Mailer {
 
 data AlertKey { member_id: Int, change_id: Int }
 AlertKey is Json { is_saved = true }
+
+fn describe(key: AlertKey) -> LogLine {
+  "the email to member {key.member_id} about change {key.change_id}"
+}
 
 data Emails {}
 
@@ -144,6 +148,10 @@ fn send(mailer: Mailer, key: AlertKey, mark: Text) -> Step? {
     db.transaction(tx => mark_if_current(edit tx, key, waiting, mark))
   })
 
+  if verdict is :give_up(e, _) | :outcome_unknown(e) | :retry(e) | :busy(e) {
+    Log.line("a try of {describe(key)} ended: {e}")
+  }
+
   match verdict {
     :done(_) => :end(:sent, mark)
     :give_up(_, _) => :end(:failed, mark)
@@ -172,10 +180,21 @@ fn save(owner: Text, edit tx: Tx, key: AlertKey, left: Step?) {
   claim before take_step(_, saved, step) { saved == key and left == step }
   claim if succeeds and left is not none { take_step called }
 
-  step = left else return
-  _ = take_step(edit tx, key, step)
-  if step is :defer(_) {
-    Emails {}.add(edit tx, owner, key, at: Clock.now() + wait_after_deferral)
+  if left is some(step) { _ = take_step(edit tx, key, step) }
+  match left {
+    some(:defer(_)) => Emails {}.add(edit tx, owner, key, at: Clock.now() + wait_after_deferral)
+    some(:end(:failed, _)) | none => log_if_undelivered(edit tx, key)
+    else => {}
+  }
+}
+
+// This goes by the stored alert, since the try that left it unconfirmed may have died.
+fn log_if_undelivered(edit tx: Tx, key: AlertKey) {
+  match tx.one<Delivery>("select delivery from {alert_at(key)}") {
+    some(:failed) => tx.log_after_commit("{describe(key)} has failed, and won't be tried again")
+    some(:unconfirmed) =>
+      tx.log_after_commit("{describe(key)} is unconfirmed, and may not have been sent")
+    else => {}
   }
 }
 
