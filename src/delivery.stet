@@ -49,6 +49,8 @@ Emails is jobs_sql.Queue<Text> {
 
 // Call this in the transaction that adds the alert.
 pub fn start(edit tx: Tx, member_id: Int, change_id: Int) {
+  claim Queue.add called
+
   Emails {}.add(edit tx, "{member_id}", AlertKey { member_id, change_id })
 }
 
@@ -125,6 +127,16 @@ fn send(mailer: Mailer, key: AlertKey, mark: Text) -> Step? {
     any find_waiting returned found { found is some(waiting) and waiting.search_names.is_empty() }
   }
 
+  // It only gives up on an address that's unusable, on a refusal, or after a week.
+  claim if succeeds and result is some(:end(:failed, _)) {
+    smtp.Address.parse_international returned none
+      or mail.try_send_smtp_if returned :give_up(_, _)
+      or (mail.try_send_smtp_if returned (:retry(_) | :busy(_))
+        and any changes.get returned change {
+          any Clock.now returned now { now - change.made_at >= 7 * 24h }
+        })
+  }
+
   waiting = try db.snapshot(tx => find_waiting(edit tx, key))
   if waiting.search_names.is_empty() { return :end(:canceled, mark: none) }
 
@@ -179,6 +191,7 @@ fn mark_if_current(edit tx: Tx, key: AlertKey, worded_from: Waiting, mark: Text)
 fn save(owner: Text, edit tx: Tx, key: AlertKey, left: Step?) {
   claim before take_step(_, saved, step) { saved == key and left == step }
   claim if succeeds and left is not none { take_step called }
+  claim if succeeds and left is some(:defer(_)) { Queue.add called }
 
   if left is some(step) { _ = take_step(edit tx, key, step) }
   match left {

@@ -32,9 +32,18 @@ Batches is jobs_sql.Queue<Text> {
 }
 
 // Call this in the transaction that records the change.
-pub fn start(edit tx: Tx, change_id: Int) { add(edit tx, Batch { change_id, after_member_id: 0 }) }
+pub fn start(edit tx: Tx, change_id: Int) {
+  // Ids start at 1, so the first batch skips nobody.
+  claim any add(_, first) returned _ { first.change_id == change_id and first.after_member_id < 1 }
 
-fn add(edit tx: Tx, batch: Batch) { Batches {}.add(edit tx, "{batch.change_id}", batch) }
+  add(edit tx, Batch { change_id, after_member_id: 0 })
+}
+
+fn add(edit tx: Tx, batch: Batch) {
+  claim Queue.add called
+
+  Batches {}.add(edit tx, "{batch.change_id}", batch)
+}
 
 pub fn run() {
   claim never uses Db.write except [add_alert]
