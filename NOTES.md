@@ -8,12 +8,23 @@
 - **May a split have an output that no segment holds?** Yes, since SPEC.md exempts a split from the
   plan. That also lets a mistyped frequency in, if the entry is marked split.
 - **Is a lost email better than a second copy?** SPEC.md says "at most once", so yes. If it can't be
-  known whether the relay took an email, it isn't sent again, and the alert stays `unconfirmed`.
+  known whether the relay took an email, it isn't sent again, and the alert stays `unconfirmed`. A
+  crash leaves the emails that were then being completed that way.
+- **Should staff be able to send a `failed` or `unconfirmed` email again?** They can't now. So if the
+  relay is set up wrongly and refuses every address, those emails are gone, though the log says so.
+- **Should a search that can never match be refused?** For now it's saved, and its member is never
+  alerted or told why. `mode = "DMR"`, `band = "70CM"`, `status = "off air"` and `output_hz = 146.94`
+  are like that. In the same way, `county = "North"` misses an entry with "north" or "North ".
+- **May one member slow the others down?** For now, yes, since members are known to staff. Nothing
+  limits their entries, edits or requests. With 2,000 entries made for it, 32 slow searches at once
+  held up another member's request for 16 s. A rate limit would stop that, but also a club's import.
 - **Who is a member?** Whoever staff add. There's no sign-up, and staff's word is taken for an
-  address. All clubs share the one directory, and any member may edit any entry.
+  address. All clubs share the one directory, and any member may edit any entry. Two accounts may have
+  the same address, and each gets its own email.
 - **May members learn how many searches the others save?** For now, yes. Searches are numbered in one
   sequence, so the gaps in my ids count everyone else's. They don't show whose, or what they say.
 - **Does rule 7 bind staff?** No. They see every address, and can give themselves any member's token.
+  Removing one of them doesn't end the tokens that they made for other accounts.
 
 ## What must always hold
 1. An entry's input frequency is its output frequency plus its offset.
@@ -35,16 +46,16 @@
 - An edit that changes nothing alerts nobody. Members are alerted of their own edits too.
 - A search hears only of changes made after it was saved. It can't be edited, only deleted.
 - A member may have 100 searches, of up to 2,000 characters each.
-- A search that compares different kinds of value, as `tone = 88.5` does, is refused. One with a value
-  that no entry can have, as in `mode = "DMR"`, is saved and matches nothing.
+- A search that compares different kinds of value, as `tone = 88.5` does, is refused.
 - Very slow searches, such as hundreds of `like` tests on long text, delay other members' alerts by up
   to a few seconds for each member who has them, on each change. They don't stop them.
 - A stored search that a later release can't read is logged, and alerts nobody.
 - The admin's account can't be removed or given a token, and needs an address before it can save a
   search. Any other account's new token ends its last one.
 - Removing a member deletes their searches and alerts. Otherwise alerts are kept for good.
-- An email goes to the address that the member has when it's sent. Emails may arrive out of order,
-  so each has the time of its change.
+- An email goes to the address that the member has when it's sent, and names only searches that they
+  still have. If either changes during a try, the email waits five minutes for another.
+- Emails may arrive out of order, so each has the time of its change, to the second.
 - The relay has five minutes for each answer and ten for its last, as SMTP allows, and a try has 15
   minutes to reach that one. So a relay that hangs can hold up other emails for as long.
 - An alert's `delivery` is `waiting` until it's `sent` or `unconfirmed`. It's `canceled` if all the
