@@ -4,7 +4,7 @@ import server/scenarios
 import server/test_db
 import ./band_plan { Segment }
 import ./fields { Field }
-import ./helpers { add_member, harbor, mount_tom, send_sql, with_server }
+import ./helpers { add_member, entries_in, harbor, listing, mount_tom, send_sql, with_server }
 import ./repeater { Repeater }
 import ./search
 
@@ -179,8 +179,7 @@ test "two edits at once can't break the band plan together" {
 }
 
 fn listed(client: scenarios.TestClient, filter: Str, sort: Str = "") -> List<Repeater> {
-  reply = client.get("/repeaters?filter={filter.percent_encode()}&sort={sort}")
-  json.parse(reply.body).at("items").decode<List<Repeater>>()
+  entries_in(client.get(listing(filter, sort)))
 }
 
 test "a search finds the same entries in SQL as it does in memory" {

@@ -7,6 +7,7 @@ import server/scenarios { Reply, TestClient, as_user, mail_relay_address }
 import server/test_db
 import ./database
 import ./main
+import ./repeater { Repeater }
 
 pub const admin_token: Str = "the-admin-token-for-tests"
 
@@ -52,6 +53,15 @@ pub const mount_tom: Str = """
 pub const harbor: Str = """
   \{"output_hz":442100000,"offset_hz":5000000,"location":"Harbor Light","county":"Coast","mode":"dmr"}
   """
+
+// The path that lists the entries that match.
+pub fn listing(filter: Str, sort: Str = "") -> Text {
+  "/repeaters?filter={filter.percent_encode()}&sort={sort}"
+}
+
+pub fn entries_in(page: Reply) -> List<Repeater> {
+  json.parse(page.body).at("items").decode<List<Repeater>>()
+}
 
 // Sends a statement straight to the scene's database, as another program could.
 pub fn send_sql(statement: sql.Statement) {
