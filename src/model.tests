@@ -7,12 +7,14 @@ with scenarios
 
 type Member = ann | bo
 type County = north | coast | valley
-data Entry { county: County, is_on_air: Bool }
+
+// No search can tell whether a county `is_sloppy`, but correcting it is a change.
+data Entry { county: County, is_sloppy: Bool, is_on_air: Bool }
 
 table Wish      | filter: Str {
-  north         | `county = "north"`
-  not_valley    | `not county in ("valley")`
-  live_on_coast | `county = "coast" and status = "on_air"`
+  north         | `county = "North"`
+  not_valley    | `not county in ("valley ")`
+  live_on_coast | `county = "coast" and status = " ON_AIR"`
 }
 
 fn Wish.is_met_by(self, entry: Entry) -> Bool {
@@ -48,7 +50,13 @@ fn Model.alert(edit self, versions: [Entry]) {
 
 fn body_of(entry: Entry) -> Text {
   status = if entry.is_on_air { "on_air" } else { "off_air" }
-  mount_tom.replace(`"North"`, "\"{entry.county.name}\",\"status\":\"{status}\"")
+  county = if entry.is_sloppy {
+    " {entry.county.name.upper_ascii()} "
+  } else {
+    copy entry.county.name
+  }
+
+  mount_tom.replace(`"North"`, "\"{county}\",\"status\":\"{status}\"")
 }
 
 fn act(edit model: Model, clients: [TestClient], action: Action) {

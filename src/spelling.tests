@@ -1,5 +1,8 @@
 // Searches and sorts ignore capitals and stray spaces.
+import json
 import server/scenarios { Reply, TestClient, checkpoint, wait }
+import ./fields
+import ./search
 import ./helpers { add_member, entries_in, harbor, listing, save_search, with_server }
 import ./repeater { Repeater }
 
@@ -52,5 +55,158 @@ test "sorts ignore them too, and `contains` keeps the spaces of its own text" {
     expect entries_in(ann.get(listing(`location contains " hill"`)))
         .map(entry => "{entry.location}")
       == ["Bald Hill"]
+  })
+}
+
+// ## A plain model of the rule, which uses none of the server's code
+
+const text_fields: List<Text> = ["band", "tone", "location", "county", "mode", "status"]
+
+fn text_in(entry: Repeater, field: Str) -> Text? {
+  json.parse(json.encode(entry)).at(field).opt_text().map(text => copy text)
+}
+
+fn plain(text: Str, keeps_spaces: Bool = false) -> List<Char> {
+  var chars = text.char_list().map(char => char.lower_ascii())
+  while not keeps_spaces and chars.first() == ' ' { _ = chars.remove(0) }
+  while not keeps_spaces and chars.last() == ' ' { _ = chars.pop() }
+  chars
+}
+
+fn is_like(text: [Char], pattern: [Char]) -> Bool {
+  first = pattern.first() else return text.is_empty()
+  if first == '%' {
+    return is_like(text, pattern[1..]) or (not text.is_empty() and is_like(text[1..], pattern))
+  }
+
+  text.first() is some(char)
+    and (first == '_' or first == char)
+    and is_like(text[1..], pattern[1..])
+}
+
+type Side = field(Text) | quoted(Text)
+
+fn Side.written(self) -> Text {
+  match self {
+    :field(name) => copy name
+    :quoted(text) => "\"{text}\""
+  }
+}
+
+fn Side.read(self, entry: Repeater, operator: Str) -> List<Char>? {
+  match self {
+    :field(name) => plain(try text_in(entry, name))
+    :quoted(text) => plain(text, keeps_spaces: operator is "contains" | "starts_with" | "like")
+  }
+}
+
+fn holds(left: Side, operator: Str, right: Side, entry: Repeater) -> Bool {
+  if operator == "!=" { return not holds(left, "=", right, entry) }
+  a = left.read(entry, operator) else return false
+  b = right.read(entry, operator) else return false
+  match operator {
+    "=" | "in" => a == b
+    "<" => a < b
+    "<=" => a <= b
+    ">" => a > b
+    ">=" => a >= b
+    "contains" => is_like(a, ['%'] + b + ['%'])
+    "starts_with" => is_like(a, b + ['%'])
+    else => is_like(a, b)
+  }
+}
+
+// "[" is between the capitals and the small letters, and U+00A0 is a no-break space.
+const typed: List<Text> = [
+  "north",
+  " NORTH  ",
+  "North east",
+  "[",
+  "Île",
+  "île ",
+  "\u{a0}north",
+  " FM",
+  "70CM",
+]
+
+// Each of `typed` is in each free field of some entry, and one entry has no tone or band.
+fn add_typed_entries(member: TestClient) -> List<Repeater> {
+  for at, county in typed {
+    body = json.object()
+      .put("output_hz", [442_100_000, 146_940_000][at % 2])
+      .put("offset_hz", [5_000_000, -600_000][at % 2])
+      .put("tone", typed[(at + 1) % typed.size])
+      .put("location", typed[typed.size - 1 - at])
+      .put("county", county)
+      .put("mode", ["fm", "dmr", "p25"][at % 3])
+      .put("status", ["on_air", "off_air"][at % 2])
+      .finish()
+    expect member.post("/repeaters", body).status() == 201
+  }
+
+  expect member.post("/repeaters", harbor.replace("442100000", `70400000,"split":true`)).status()
+    == 201
+  entries_in(member.get("/repeaters"))
+}
+
+test "however text is spelled, a search that's run or tested for an alert does as the model says" {
+  set_time_limit(5m)
+  field = each(text_fields)
+  with_server(() => {
+    ann = add_member("ann")
+    entries = add_typed_entries(ann)
+    own = entries[..2].filter_map(entry => text_in(entry, field))
+    words: List<Side> = own
+      .flat_map(word => [copy word, word.upper_ascii(), " {word.upper_ascii()}", "{word}  "])
+      .map(word => :quoted(word))
+    patterns: List<Side> = [
+      :quoted(" "),
+      :quoted("H "),
+      :quoted(" E"),
+      :quoted("%H"),
+      :quoted("% "),
+      :quoted("_M"),
+      :quoted("î"),
+    ]
+
+    for operator in ["=", "!=", "in", "<", "<=", ">", ">=", "contains", "starts_with", "like"] {
+      var others = copy words
+      if operator != "in" { others.append(text_fields.map(other => Side.field(other))) }
+      if operator is not ("=" | "!=" | "in") { others.extend(patterns) }
+
+      var pairs = others.map(other => (Side.field(field), copy other))
+      pairs.append(words.map(word => (copy word, copy words[0])))
+      if operator != "in" {
+        pairs.append(others.map(other => (copy other, Side.field(field))))
+      }
+
+      for (left, right) in pairs {
+        operand = if operator == "in" { "({right.written()})" } else { right.written() }
+        text = "{left.written()} {operator} {operand}"
+        expected = entries.filter(entry => holds(left, operator, right, entry))
+        expect (text, entries_in(ann.get(listing(text)))) == (text, expected)
+
+        parsed = search.parse(text)
+        expect (text, entries.filter(entry => parsed.matches(fields.record_of(entry))))
+          == (text, expected)
+      }
+    }
+  })
+}
+
+test "however text is spelled, each field sorts as the model says, with nulls last and ties by id" {
+  with_server(() => {
+    ann = add_member("ann")
+    entries = add_typed_entries(ann)
+    for field in text_fields {
+      keys = entries.map(entry => text_in(entry, field).map(text => plain(text)))
+      ranks = keys.map(
+        key => keys.count(other => other is some(a) and (key is none or key is some(b) and a < b))
+      )
+      for (sign, mark) in [(1, ""), (-1, "-")] {
+        expect one_by_one(ann, "{mark}{field},id")
+          == entries.sorted_by(entry => sign * ranks[entry.id.value - 1])
+      }
+    }
   })
 }

@@ -85,10 +85,10 @@ def add_member(address):
 
 # Each is a filter, and what it means in Python.
 TERMS = [
-    ('band = "70cm"', lambda e: e["band"] == "70cm"),
+    ('band = "70CM"', lambda e: e["band"] == "70cm"),
     ('mode = "dmr"', lambda e: e["mode"] == "dmr"),
-    ('county in ("North", "Coast")', lambda e: e["county"] in ("North", "Coast")),
-    ('county starts_with "val"', lambda e: e["county"] == "Valley"),
+    ('county in ("North ", "Coast")', lambda e: e["county"] in ("north", " COAST")),
+    ('county starts_with "val"', lambda e: e["county"] == " Valley"),
     ('status != "off_air"', lambda e: e["status"] != "off_air"),
     ("tone = null", lambda e: e["tone"] is None),
     ("input_hz > output_hz", lambda e: e["offset_hz"] > 0),
@@ -112,7 +112,7 @@ def random_details(rng, location):
         "split": split,
         "tone": rng.choice([None, "88.5"]),
         "location": location,
-        "county": rng.choice(["North", "Coast", "Valley", "Hills"]),
+        "county": rng.choice(["north", " COAST", " Valley", "Hills"]),
         "mode": rng.choice(["fm", "dmr"]),
         "status": rng.choice(["on_air", "off_air"]),
     }
