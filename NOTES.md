@@ -13,8 +13,7 @@
 - **Should staff be able to send a `failed` or `unconfirmed` email again?** They can't now. So if the
   relay is set up wrongly and refuses every address, those emails are gone, though the log says so.
 - **Should a search that can never match be refused?** For now it's saved, and its member is never
-  alerted or told why. `mode = "DMR"`, `band = "70CM"`, `status = "off air"` and `output_hz = 146.94`
-  are like that. In the same way, `county = "North"` misses an entry with "north" or "North ".
+  alerted or told why. `status = "off air"` and `output_hz = 146.94` are like that.
 - **May one member slow the others down?** For now, yes, since members are known to staff. Nothing
   limits their entries, edits or requests. With 2,000 entries made for it, 32 slow searches at once
   held up another member's request for 16 s. A rate limit would stop that, but also a club's import.
@@ -36,6 +35,7 @@
    mail relay is down for a while. Rule 4 comes first where the two conflict.
 6. A search that names a field the directory lacks is refused when I save it.
 7. No other member can see or delete my searches, or see my alerts or my address.
+8. A search matches the same entries whether I run it or it's tested for an alert.
 
 ## Other rules
 - An entry is never deleted. Taking it off the air is an edit of its status.
@@ -43,7 +43,10 @@
 - An output or an input is from 1 Hz to 3 THz, even for a split.
 - An entry may be marked split though its offset is the standard one.
 - A tone, a location, a county or a search's name is one line of up to 200 characters.
-- An edit that changes nothing alerts nobody. Members are alerted of their own edits too.
+- An edit that changes nothing alerts nobody, but correcting capitals or spaces is a change. Members
+  are alerted of their own edits too.
+- The only space that searches and sorts ignore is the ordinary one, U+0020. Sorts otherwise follow
+  the database's collation.
 - A search hears only of changes made after it was saved. It can't be edited, only deleted.
 - A member may have 100 searches, of up to 2,000 characters each.
 - A search that compares different kinds of value, as `tone = 88.5` does, is refused.

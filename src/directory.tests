@@ -205,7 +205,7 @@ test "a search finds the same entries in SQL as it does in memory" {
       (`tone < "9"`, [1, 3]),
       (`location contains "TOM"`, [1, 3]),
       (`location like "h_rbor%"`, [2]),
-      (`county = "north"`, []),
+      (`county = "north"`, [1]),
       (`county > "Z"`, [3]),
       (`county starts_with "î"`, []),
       (`mode = "fm" and not status = "off_air"`, [1]),

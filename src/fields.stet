@@ -1,9 +1,11 @@
 // The directory's fields, as a search names them. Each is both a column, for running a search as
 // SQL, and a value, for testing one entry in memory. The two have to agree.
 import filters { Value }
+import sql { Row }
 import server/db_query
 import ./access { Repeaters }
 import ./repeater { Repeater }
+import ./spelling { key_of }
 
 pub type Field =
   | id
@@ -18,41 +20,75 @@ pub type Field =
   | mode
   | status
 
-pub fn Field.column(self) -> db_query.FieldOf<Repeaters> {
+// An entry, and the key of each of its texts.
+pub data Keyed is Row {
+  entry: Repeater,
+  band_key: Text?,
+  tone_key: Text?,
+  location_key: Text,
+  county_key: Text,
+  mode_key: Text,
+  status_key: Text,
+}
+
+// These are `spelling.key_of` in SQL. Under "C", `lower` only changes ASCII letters. The keys then
+// sort in the database's own order, which may put "île" before "north".
+pub fn keyed(entries: sql.Rows<Repeaters>) -> sql.Rows<Keyed> {
+  """
+    select *,
+      lower(btrim(band) collate "C") collate "default" as band_key,
+      lower(btrim(tone) collate "C") collate "default" as tone_key,
+      lower(btrim(location) collate "C") collate "default" as location_key,
+      lower(btrim(county) collate "C") collate "default" as county_key,
+      lower(btrim(mode) collate "C") collate "default" as mode_key,
+      lower(btrim(status) collate "C") collate "default" as status_key
+    from {entries}
+    """
+}
+
+pub fn Field.column(self) -> db_query.FieldOf<Keyed> {
   from constants
 
   match self {
     :id => db_query.column("id", :int)
-    :band => db_query.column("band", :text)
+    :band => text_column("band", "band_key")
     :output_hz => db_query.column("output_hz", :int)
     :input_hz => db_query.column("input_hz", :int)
     :offset_hz => db_query.column("offset_hz", :int)
     :split => db_query.column("split", :bool)
-    :tone => db_query.column("tone", :text)
-    :location => db_query.column("location", :text)
-    :county => db_query.column("county", :text)
-    :mode => db_query.column("mode", :text)
-    :status => db_query.column("status", :text)
+    :tone => text_column("tone", "tone_key")
+    :location => text_column("location", "location_key")
+    :county => text_column("county", "county_key")
+    :mode => text_column("mode", "mode_key")
+    :status => text_column("status", "status_key")
   }
 }
+
+fn text_column(name: sql.ColumnOf<Keyed>, key: sql.ColumnOf<Keyed>) -> db_query.FieldOf<Keyed> {
+  db_query.column(name, :text).compared_by(db_query.column(key, :text), as_given)
+}
+
+// A search's values are keys already, apart from those whose spaces count.
+fn as_given(value: Value) -> Value { copy value }
 
 pub fn Field.value_in(self, entry: Repeater) -> Value {
   match self {
     :id => :int(entry.id.value)
-    :band => if entry.band is some(band) { :text(band) } else { :null }
+    :band => if entry.band is some(band) { :text(key_of(band)) } else { :null }
     :output_hz => :int(entry.output_hz)
     :input_hz => :int(entry.input_hz)
     :offset_hz => :int(entry.offset_hz)
     :split => :bool(entry.split)
-    :tone => if entry.tone is some(tone) { :text(tone) } else { :null }
-    :location => :text(entry.location)
-    :county => :text(entry.county)
-    :mode => :text(entry.mode.name)
-    :status => :text(entry.status.name)
+    :tone => if entry.tone is some(tone) { :text(key_of(tone)) } else { :null }
+    :location => :text(key_of(entry.location))
+    :county => :text(key_of(entry.county))
+    :mode => :text(key_of(entry.mode.name))
+    :status => :text(key_of(entry.status.name))
   }
 }
 
-// Under each name that a search may use, the record has the entry's value of that name.
+// Under each name that a search may use, the record has the entry's value of that name. A text has
+// no ASCII capitals there, and no spaces at its ends.
 pub spec fn is_record_of(record: filters.Record, entry: Repeater) -> Bool {
   has_int(record, "id", entry.id.value)
     and has_text(record, "band", entry.band)
@@ -74,7 +110,8 @@ spec fn has_int(record: filters.Record, name: Str, value: Int) -> Bool {
 
 spec fn has_text(record: filters.Record, name: Str, value: Str?) -> Bool {
   match value {
-    some(text) => record.get(name) is some(:text(found)) and found == text
+    some(text) =>
+      record.get(name) is some(:text(found)) and found == text.trim_chars(" ").lower_ascii()
     none => record.get(name) is some(:null)
   }
 }

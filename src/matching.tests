@@ -1,4 +1,6 @@
-fn in_county(county: Str) -> Record { Map.of_pairs([("county", :text(county))]) }
+import ./spelling
+
+fn in_county(county: Str) -> Record { Map.of_pairs([("county", :text(spelling.key_of(county)))]) }
 
 fn watches() -> List<Watch> {
   [

@@ -5,12 +5,16 @@ import sql
 import server/db_query
 import ./access { Repeaters }
 import ./fields { Field }
+import ./spelling
 
 pub type SearchText = Text where 1 <= it.char_count() <= 2_000
 
-pub type Search { pub readonly filter: Filter }
+pub type Search {
+  pub readonly written: Filter,
+  pub readonly filter: Filter,  // What's run and tested, which has keys for its quoted texts.
+}
   // It names nothing but the directory's own fields.
-  claim @filter.paths() is some(paths) and paths.all(path => is_field(path))
+  claim @written.paths() is some(paths) and paths.all(path => is_field(path))
 
 fn is_field(path: [Text]) -> Bool {
   claim result == (path.size == 1 and any field: Field { field.name == path[0] })
@@ -21,7 +25,9 @@ fn is_field(path: [Text]) -> Bool {
 // Fails with a 400 that says what's wrong.
 pub fn parse(text: Str) -> Search {
   claim if succeeds {
-    any filters.parse(read, _) returned filter { read == text and identical(filter, result.filter) }
+    any filters.parse(read, _) returned filter {
+      read == text and identical(filter, result.written)
+    }
   }
 
   of_filter(filters.parse(text))
@@ -29,7 +35,12 @@ pub fn parse(text: Str) -> Search {
 
 fn of_filter(take filter: Filter) -> Search {
   claim succeeds == ((old filter).paths() is some(paths) and paths.all(path => is_field(path)))
-  claim if succeeds { identical(result.filter, old filter) }
+  claim if succeeds { identical(result.written, old filter) }
+  claim if succeeds {
+    any spelling.with_keys(given) returned keyed {
+      identical(given, old filter) and identical(keyed, result.filter)
+    }
+  }
 
   paths =
     filter.paths() else fail error.bad_request("The search is nested too deeply, or has a stray ^.")
@@ -40,7 +51,7 @@ fn of_filter(take filter: Filter) -> Search {
     )
   }
 
-  Search { filter }
+  Search { filter: spelling.with_keys(filter), written: filter }
 }
 
 pub fn Search.matches(self, entry: Record) -> Bool { @filter.matches(entry) == true }
@@ -48,6 +59,10 @@ pub fn Search.matches(self, entry: Record) -> Bool { @filter.matches(entry) == t
 // Fails with 400 if the search compares values of different kinds, or is too large to run.
 pub fn Search.query(self, rows: sql.Rows<Repeaters>, sort: [filters.Sort] = []) -> db_query.Query {
   db_query.build("repeaters", @filter, sort, _ => {
-    db_query.table(copy rows, Field.all.map(field => field.column()), rule: filters.everything())
+    db_query.table(
+      fields.keyed(rows),
+      Field.all.map(field => field.column()),
+      rule: filters.everything(),
+    )
   })
 }

@@ -1,9 +1,9 @@
 // Searches and sorts ignore capitals and stray spaces.
 import json
-import server/scenarios { Reply, TestClient, checkpoint, wait }
+import server/scenarios { Reply, TestClient, checkpoint, kill, wait }
 import ./fields
 import ./search
-import ./helpers { add_member, entries_in, harbor, listing, save_search, with_server }
+import ./helpers { add_member, entries_in, harbor, listing, save_search, send_sql, with_server }
 import ./repeater { Repeater }
 
 with scenarios
@@ -58,6 +58,29 @@ test "sorts ignore them too, and `contains` keeps the spaces of its own text" {
   })
 }
 
+test "what was stored before follows the rule too, though nobody is told of its past changes" {
+  with_server(() => {
+    (ann, since) = (add_member("ann"), checkpoint())
+    _ = ann.post("/repeaters", harbor.replace("Coast", "north "))
+    wait(3s)
+
+    // This is what an earlier release left: a search that was in time for the change, and no alert.
+    send_sql(
+      "insert into saved_search (member_id, name, filter) values (2, 'Old', 'county = \"North\"')"
+    )
+    send_sql("update repeater_change set last_search_id = 1")
+    kill()
+    scenarios.start([])
+    wait(30s)
+    expect counties(ann.get("/searches/1/repeaters")) == ["north "]
+    expect ann.get("/alerts").int_at("items.size") == 0
+
+    _ = ann.patch("/repeaters/1", `{"county":"Coast"}`)
+    wait(3s)
+    expect since.outgoing_calls("MAIL").size == 1
+  })
+}
+
 // ## A plain model of the rule, which uses none of the server's code
 
 const text_fields: List<Text> = ["band", "tone", "location", "county", "mode", "status"]
@@ -72,6 +95,8 @@ fn plain(text: Str, keeps_spaces: Bool = false) -> List<Char> {
   while not keeps_spaces and chars.last() == ' ' { _ = chars.pop() }
   chars
 }
+
+fn spelled(chars: [Char]) -> Text { chars.map(char => "{char}").join("") }
 
 fn is_like(text: [Char], pattern: [Char]) -> Bool {
   first = pattern.first() else return text.is_empty()
@@ -110,13 +135,14 @@ fn holds(left: Side, operator: Str, right: Side, entry: Repeater) -> Bool {
     "<=" => a <= b
     ">" => a > b
     ">=" => a >= b
-    "contains" => is_like(a, ['%'] + b + ['%'])
-    "starts_with" => is_like(a, b + ['%'])
+    "contains" => spelled(a).contains(spelled(b))
+    "starts_with" => spelled(a).starts_with(spelled(b))
     else => is_like(a, b)
   }
 }
 
-// "[" is between the capitals and the small letters, and U+00A0 is a no-break space.
+// "[" is between the capitals and the small letters, and U+00A0 is a no-break space. The last
+// three are about as long as a text can be.
 const typed: List<Text> = [
   "north",
   " NORTH  ",
@@ -127,6 +153,9 @@ const typed: List<Text> = [
   "\u{a0}north",
   " FM",
   "70CM",
+  "📡".repeat(198) + "B",
+  "📡".repeat(198) + "a ",
+  "📡".repeat(198) + "b",
 ]
 
 // Each of `typed` is in each free field of some entry, and one entry has no tone or band.
