@@ -1,4 +1,6 @@
-import server/scenarios
+import server/scenarios { TestClient }
+import ./band_plan { Band }
+import ./repeater { Mode, Status }
 import ./helpers { add_member, listing, save_search, with_server }
 
 with scenarios
@@ -38,5 +40,106 @@ test "any other search is saved, even if it can't match" {
     ] {
       expect (filter, save_search(ann, filter).status()) == (filter, 201)
     }
+  })
+}
+
+// ## Every comparison, against a plain model of which are refused
+
+// Each value as a search writes it, and the fields of which it's a possible value.
+const texts: List<(Text, List<Text>)> = [
+  (`"dmr"`, ["mode"]),
+  (`" OTHER "`, ["mode"]),
+  (`"Planned"`, ["status"]),
+  (`"1.25M  "`, ["band"]),
+  (`"cm70"`, []),
+  (`"on air"`, []),
+  (`"f_"`, []),
+  (`"null"`, []),
+  (`""`, []),
+]
+
+const low_numbers: List<Text> = [
+  "146.94", "0", "-442100000", "27999999", "27999999.99999999999999999999", "2.7e7", "-1e30",
+]
+
+const high_numbers: List<Text> = ["28000000", "28000000.0", "2.8e7", "28000000.5", "1e30"]
+
+// The `@` is the comparison.
+const places: List<Text> = [
+  "@",
+  "not @",
+  "true or @",
+  "@ and false",
+  "split and (id = 1 or not (split or @)) and id > 0",
+]
+
+const equalities: List<Text> = ["=", "!=", "in", "not in"]
+const orders: List<Text> = ["<", "<=", ">", ">="]
+
+fn comparisons(field: Str, operator: Str, value: Str, good_value: Str) -> List<Text> {
+  if operator.ends_with("in") {
+    return ["{field} {operator} ({value})", "{field} {operator} ({good_value}, null, {value})"]
+  }
+
+  ["{field} {operator} {value}", "{value} {operator} {field}"]
+}
+
+// Tries it in every place as a filter, and in one as a saved search.
+fn check(member: TestClient, comparison: Str, field: Str, is_impossible: Bool) {
+  var replies = places.map(place => member.get(listing(place.replace("@", comparison))))
+  saved = save_search(member, comparison)
+  if saved.status() == 201 { _ = member.delete("/searches/{saved.int_at("id")}") }
+  replies.push(saved)
+
+  for reply in replies {
+    if is_impossible {
+      expect (comparison, reply.status(), reply.text_at("field")) == (comparison, 400, field)
+    } else {
+      expect (comparison, reply.status() is 200 | 201) == (comparison, true)
+    }
+  }
+}
+
+test "text is refused just where a mode, a status or a band is to equal what it can't be" {
+  set_time_limit(5m)
+  (field, good_value) =
+    each(("mode", `"fm"`), ("status", `"on_air"`), ("band", `"2m"`), ("county", `"North"`))
+  with_server(() => {
+    ann = add_member("ann")
+    for operator in equalities + orders + ["contains", "starts_with", "like", "not like"] {
+      for (value, possible_for) in texts {
+        is_impossible =
+          field != "county" and equalities.has(operator) and not possible_for.has(field)
+        for text in comparisons(field, operator, value, good_value) {
+          check(ann, text, field, is_impossible)
+        }
+      }
+    }
+  })
+}
+
+test "a number is refused just where it's too low for the output or the input that it meets" {
+  set_time_limit(5m)
+  field = each("output_hz", "input_hz", "offset_hz", "id")
+  with_server(() => {
+    ann = add_member("ann")
+    for operator in equalities + orders {
+      for value in low_numbers + high_numbers {
+        is_impossible = field is "output_hz" | "input_hz" and low_numbers.has(value)
+        for text in comparisons(field, operator, value, "146940000") {
+          check(ann, text, field, is_impossible)
+        }
+      }
+    }
+  })
+}
+
+test "every mode, status and band can be searched for, and fields can be compared with each other" {
+  with_server(() => {
+    ann = add_member("ann")
+    for mode in Mode.all { check(ann, "mode = '{mode.name}'", "mode", false) }
+    for status in Status.all { check(ann, "status = '{status.name}'", "status", false) }
+    for band in Band.all { check(ann, "band = '{band.title}'", "band", false) }
+    check(ann, "mode = status or output_hz > offset_hz or input_hz = null", "", false)
   })
 }
