@@ -12,8 +12,6 @@
   crash leaves the emails that were then being completed that way.
 - **Should staff be able to send a `failed` or `unconfirmed` email again?** They can't now. So if the
   relay is set up wrongly and refuses every address, those emails are gone, though the log says so.
-- **Should a search that can never match be refused?** For now it's saved, and its member is never
-  alerted or told why. `status = "off air"` and `output_hz = 146.94` are like that.
 - **May one member slow the others down?** For now, yes, since members are known to staff. Nothing
   limits their entries, edits or requests. With 2,000 entries made for it, 32 slow searches at once
   held up another member's request for 16 s. A rate limit would stop that, but also a club's import.
@@ -33,9 +31,11 @@
 4. I'm alerted of a change at most once, however many of my searches match.
 5. If a saved change matches one of my searches, I'm alerted, even if the server restarts or the
    mail relay is down for a while. Rule 4 comes first where the two conflict.
-6. A search that names a field the directory lacks is refused when I save it.
+6. A search that names a field the directory lacks, or has one of README.md's impossible values, is
+   refused when I save it.
 7. No other member can see or delete my searches, or see my alerts or my address.
 8. A search matches the same entries whether I run it or it's tested for an alert.
+9. Every entry and search that an earlier release stored can still be read.
 
 ## Other rules
 - An entry is never deleted. Taking it off the air is an edit of its status.

@@ -2,20 +2,23 @@
 // of its ends.
 import json { Json }
 
+// The lowest band begins here. A lower number was most likely meant in kilohertz or megahertz.
+pub const min_hz = 28_000_000
+
 // Radio ends at 3 THz.
 pub const max_hz = 3_000_000_000_000
 
 pub type Frequency = Int where 1 <= it <= max_hz
 pub type Offset = Int where -max_hz <= it <= max_hz
 
-pub table Band | title: Str | low_hz: Frequency | high_hz: Frequency {
-  m10          | "10m"      | 28_000_000        | 29_700_000
-  m6           | "6m"       | 50_000_000        | 54_000_000
-  m2           | "2m"       | 144_000_000       | 148_000_000
-  cm125        | "1.25m"    | 222_000_000       | 225_000_000
-  cm70         | "70cm"     | 420_000_000       | 450_000_000
-  cm33         | "33cm"     | 902_000_000       | 928_000_000
-  cm23         | "23cm"     | 1_240_000_000     | 1_300_000_000
+pub table Band | title: Literal | low_hz: Frequency | high_hz: Frequency {
+  m10          | "10m"          | 28_000_000        | 29_700_000
+  m6           | "6m"           | 50_000_000        | 54_000_000
+  m2           | "2m"           | 144_000_000       | 148_000_000
+  cm125        | "1.25m"        | 222_000_000       | 225_000_000
+  cm70         | "70cm"         | 420_000_000       | 450_000_000
+  cm33         | "33cm"         | 902_000_000       | 928_000_000
+  cm23         | "23cm"         | 1_240_000_000     | 1_300_000_000
 }
 
 pub table Segment | band: Band | low_hz: Frequency | high_hz: Frequency | offset_hz: Offset {

@@ -23,7 +23,7 @@ pub fn add_routes(edit router: http.Router<Text>) {
 data Listing is http.Query { filter: SearchText? = none, sort: Text = "" }
 
 fn list(member: SignedIn<Text>, listing: Listing, paging: owned.Wanted<100>) -> Page<Repeater> {
-  search.parse(listing.filter else "true")
+  search.parse_new(listing.filter else "true")
     .query(access.repeaters(member), filters.parse_sort(listing.sort)).page<Repeater>(paging.page())
 }
 

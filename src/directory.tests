@@ -241,10 +241,15 @@ test "every comparison that's accepted is decided in memory, as it is in SQL" {
       for other in values + Field.all.map(other => other.name) { tests.push("{operator} {other}") }
     }
 
+    // They're stored directly, since a search that's already saved may have an impossible value.
+    searches = tests.map(test_text => "{field.name} {test_text}")
+    send_sql("""
+      insert into saved_search (member_id, name, filter) select 2, 'Old', unnest({searches}::text[])
+      """)
+
     var accepted = 0
-    for test_text in tests {
-      text = "{field.name} {test_text}"
-      reply = ann.get("/repeaters?filter={text.percent_encode()}")
+    for at, text in searches {
+      reply = ann.get("/searches/{at + 1}/repeaters")
       if reply.status() == 400 { continue }
 
       accepted += 1

@@ -1,7 +1,7 @@
-import server/scenarios { TestClient }
-import ./band_plan { Band }
-import ./repeater { Mode, Status }
-import ./helpers { add_member, listing, save_search, with_server }
+import server/scenarios { TestClient, checkpoint, wait }
+import ./helpers {
+  add_member, entries_in, harbor, listing, mount_tom, save_search, send_sql, with_server,
+}
 
 with scenarios
 
@@ -43,6 +43,19 @@ test "any other search is saved, even if it can't match" {
   })
 }
 
+test "one that was saved before can still be listed and run, and goes on alerting" {
+  with_server(() => {
+    (ann, since) = (add_member("ann"), checkpoint())
+    filter = `mode in ("DMR", "c4fm") and output_hz > 440`
+    send_sql("insert into saved_search (member_id, name, filter) values (2, 'Old', {filter})")
+    for body in [harbor, mount_tom] { _ = ann.post("/repeaters", body) }
+    wait(3s)
+    expect ann.get("/searches").text_at("items.0.filter") == filter
+    expect entries_in(ann.get("/searches/1/repeaters")).map(entry => entry.mode) == [:dmr]
+    expect since.outgoing_calls("MAIL").size == 1
+  })
+}
+
 // ## Every comparison, against a plain model of which are refused
 
 // Each value as a search writes it, and the fields of which it's a possible value.
@@ -78,7 +91,7 @@ const orders: List<Text> = ["<", "<=", ">", ">="]
 
 fn comparisons(field: Str, operator: Str, value: Str, good_value: Str) -> List<Text> {
   if operator.ends_with("in") {
-    return ["{field} {operator} ({value})", "{field} {operator} ({good_value}, null, {value})"]
+    return ["{field} {operator} ({value})", "{field} {operator} ({good_value}, {value})"]
   }
 
   ["{field} {operator} {value}", "{value} {operator} {field}"]

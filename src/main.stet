@@ -21,6 +21,7 @@ import ./directory
 import ./edits
 import ./fan_out
 import ./saved_searches
+import ./search
 
 // Every route and job writes entries through these two, which only take one that fits the band
 // plan.
@@ -34,6 +35,9 @@ claim never uses fan_out.start except [edits.insert, edits.overwrite]
 // No other route stores a search, so none can skip the check of its fields.
 claim never uses access.editable_own_searches except [saved_searches.save, saved_searches.delete]
 claim never uses OfMember.writable except [access.editable_own_searches]
+
+// Only a search that's already saved skips the check for impossible values.
+claim never uses search.parse except [search.parse_new, saved_searches.run, fan_out.watches_of]
 
 // Only a try of the email job sends mail, or moves an alert on.
 claim never uses mail.try_send_smtp_if except [delivery.send]

@@ -5,6 +5,7 @@ import sql
 import server/db_query
 import ./access { Repeaters }
 import ./fields { Field }
+import ./impossible
 import ./spelling
 
 pub type SearchText = Text where 1 <= it.char_count() <= 2_000
@@ -20,6 +21,19 @@ fn is_field(path: [Text]) -> Bool {
   claim result == (path.size == 1 and any field: Field { field.name == path[0] })
 
   path is [name] and Field.from_name(name) is not none
+}
+
+// For a search that a member has just written. One that's already saved may have an impossible
+// value, and still has to work.
+pub fn parse_new(text: Str) -> Search {
+  claim if succeeds {
+    any parse(read) returned parsed { read == text and identical(parsed, result) }
+      and any impossible.refuse_values(checked) returned _ { identical(checked, result.written) }
+  }
+
+  parsed = parse(text)
+  impossible.refuse_values(parsed.written)
+  parsed
 }
 
 // Fails with a 400 that says what's wrong.
