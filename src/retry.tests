@@ -1,7 +1,7 @@
 // Staff can have the emails that failed tried again.
 import json
 import tasks
-import server/scenarios { TestClient, checkpoint, move_clock, set_peer, wait }
+import server/scenarios { TestClient, checkpoint, kill, move_clock, set_peer, wait }
 import ./helpers { add_member, admin, mount_tom, save_search, with_server }
 
 with scenarios
@@ -74,4 +74,108 @@ test "two staff who retry at once only send the failed email of the last week, a
       == ["Repeater added: 146.940 MHz at Recent"]
     expect deliveries(ann) == ["failed", "sent", "unconfirmed", "sent"]
   })
+}
+
+// ## Any history of changes and retries, against a plain model
+
+// What the relay does with each email for now.
+type Relay = takes | refuses | hangs_up
+
+type Action =
+  | change(Relay)
+  | retry_at_once(Relay, staff: Crowd)
+  | four_days_pass
+  | ann_deletes_her_search
+  | restart
+
+type Crowd = Int where 1 <= it <= 3
+type Actions = List<Action> where it.size <= 8
+
+data Owed { member: Size, location: Text, days_old: Int = 0, delivery: Text }
+
+fn set_relay(relay: Relay) -> Str {
+  from constants
+
+  (answer, delivery) = match relay {
+    :takes => (scenarios.PeerResponse.ok, "sent")
+    :refuses => (:status(550), "failed")
+    :hangs_up => (:drop, "unconfirmed")
+  }
+
+  set_peer("smtp", answer)
+  delivery
+}
+
+fn check_against_model(actions: [Action]) {
+  with_server(() => {
+    (names, since) = (["ann", "bob"], checkpoint())
+    members = names.map(name => add_member(name))
+    for member in members { _ = save_search(member, "true") }
+
+    var alerts = List<Owed>(), has_search = [true, true]
+    for at, action in actions {
+      match action {
+        :change(relay) => {
+          delivery = set_relay(relay)
+          add_entry(members[0], "Hill {at}")
+          for member in 0..2 {
+            if has_search[member] {
+              alerts.push(Owed { member, location: "Hill {at}", delivery })
+            }
+          }
+        }
+        :retry_at_once(relay, staff) => {
+          delivery = set_relay(relay)
+          var count = 0
+          for edit alert in alerts {
+            if alert.delivery != "failed" or alert.days_old >= 7 { continue }
+            alert.delivery = if has_search[alert.member] { delivery } else { "canceled" }
+            count += 1
+          }
+
+          // An email that's refused again at once may be counted by each of them.
+          counts = tasks.map_index(staff, _ => retry(admin()))
+          expect if relay == :refuses {
+            count <= counts.sum() <= count * staff
+          } else {
+            counts.sum() == count
+          }
+
+          wait(3s)
+        }
+        :four_days_pass => {
+          move_clock(4 * 24h)
+          for edit alert in alerts { alert.days_old += 4 }
+        }
+        :ann_deletes_her_search => {
+          _ = members[0].delete("/searches/1")
+          has_search[0] = false
+        }
+        :restart => {
+          kill()
+          scenarios.start([])
+        }
+      }
+
+      for member, name in names {
+        own = alerts.filter(alert => alert.member == member)
+        expect deliveries(members[member]) == own.map(alert => copy alert.delivery)
+        expect since.outgoing_calls("MAIL {name}@example.com")
+            .map(email => email.header("subject"))
+            .sorted()
+          == own
+            .filter(alert => alert.delivery is "sent" | "unconfirmed")
+            .map(alert => "Repeater added: 146.940 MHz at {alert.location}")
+            .sorted()
+      }
+    }
+  })
+}
+
+// It starts with a refusal and ends with a retry, so that even a few actions are tried with those.
+test "however staff retry, each email of the last week that was refused arrives, and none twice" (
+  actions: Actions,
+) {
+  set_time_limit(5m)
+  check_against_model([Action.change(:refuses)] + actions + [:retry_at_once(:takes, 2)])
 }
