@@ -10,8 +10,6 @@
 - **Is a lost email better than a second copy?** SPEC.md says "at most once", so yes. If it can't be
   known whether the relay took an email, it isn't sent again, and the alert stays `unconfirmed`. A
   crash leaves the emails that were then being completed that way.
-- **Should staff be able to send a `failed` or `unconfirmed` email again?** They can't now. So if the
-  relay is set up wrongly and refuses every address, those emails are gone, though the log says so.
 - **May one member slow the others down?** For now, yes, since members are known to staff. Nothing
   limits their entries, edits or requests. With 2,000 entries made for it, 32 slow searches at once
   held up another member's request for 16 s. A rate limit would stop that, but also a club's import.
@@ -28,7 +26,8 @@
 2. An entry's offset is the standard one for the segment that holds its output, unless it's marked
    split.
 3. I'm alerted of a change only if the entry matched one of my saved searches before or after it.
-4. I'm alerted of a change at most once, however many of my searches match.
+4. I'm alerted of a change at most once, however many of my searches match, and however often staff
+   retry, even at the same moment.
 5. If a saved change matches one of my searches, I'm alerted, even if the server restarts or the
    mail relay is down for a while. Rule 4 comes first where the two conflict.
 6. A search that names a field the directory lacks, or has one of README.md's impossible values, is
@@ -64,5 +63,7 @@
 - An alert's `delivery` is `waiting` until it's `sent` or `unconfirmed`. It's `canceled` if all the
   searches that matched were deleted first. It's `failed` if the relay refused the email, or was
   still not taking it a week after the change.
+- A retried alert's week still counts from its change. A retry is all or nothing, and takes about a
+  second for 8,000 alerts. Another that has to wait several seconds for it may get 503.
 - The log has the relay's reason for each try that didn't send an email, and a line for each alert
   that's left `failed` or `unconfirmed`. Those have the ids of the member and the change, and no address.

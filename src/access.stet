@@ -118,6 +118,11 @@ Alerts is tables.OfMember {
 
 pub fn own_alerts(member: SignedIn<Text>) -> sql.Rows<Alerts> { Alerts.readable(member.owner()) }
 
+// main.stet lets only a retry call this, which shows staff nothing but a count.
+pub fn alerts_for_staff(staff: Staff<Text>) -> sql.Writable<Alerts, sql.Everyone> {
+  Alerts.whole().for_staff(staff)
+}
+
 // ## Background work
 // These have everyone's rows, with no caller. package.stet lets only the jobs call them.
 

@@ -22,7 +22,7 @@ fn set_up_member(name: Str) -> Customer {
     _ = member.get("{path}?after={member.get("{path}?limit=1").text_at("next")}")
   }
 
-  Customer { people: [member], staff: [admin()], staff_only: ["/accounts/*"] }
+  Customer { people: [member], staff: [admin()], staff_only: ["/accounts/*", "/alerts/retry"] }
 }
 
 // This finds each route by itself, and fails if one member can see or change another's data.

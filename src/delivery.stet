@@ -1,4 +1,5 @@
-// The background job that emails an alert, at most once. progress.stet says how.
+// The background job that emails an alert, at most once, and the retry of those that failed.
+// progress.stet says how.
 import codec
 import json { Json }
 import settings
@@ -6,6 +7,7 @@ import smtp
 import sql { Everyone, Row }
 import server/config
 import server/db { Db, Tx }
+import server/http { Staff }
 import server/jobs
 import server/jobs_sql { Queue }
 import server/mail
@@ -114,6 +116,11 @@ fn send(mailer: Mailer, key: AlertKey, mark: Text) -> Step? {
     undone == mark and mail.try_send_smtp_if returned (:retry(_) | :busy(_))
   }
 
+  claim if succeeds and result is some(:end(:failed, some(undone))) {
+    undone == mark and mail.try_send_smtp_if returned (:give_up(_, _) | :retry(_) | :busy(_))
+  }
+
+  claim if succeeds { result is not some(:retry) }
   claim if succeeds {
     (result is some(:end(:sent, _))) == (mail.try_send_smtp_if returned :done(_))
   }
@@ -204,7 +211,7 @@ fn save(owner: Text, edit tx: Tx, key: AlertKey, left: Step?) {
 // This goes by the stored alert, since the try that left it unconfirmed may have died.
 fn log_if_undelivered(edit tx: Tx, key: AlertKey) {
   match tx.one<Delivery>("select delivery from {alert_at(key)}") {
-    some(:failed) => tx.log_after_commit("{describe(key)} has failed, and won't be tried again")
+    some(:failed) => tx.log_after_commit("{describe(key)} has failed, until staff retry it")
     some(:unconfirmed) =>
       tx.log_after_commit("{describe(key)} is unconfirmed, and may not have been sent")
     else => {}
@@ -232,4 +239,46 @@ fn take_step(edit tx: Tx, key: AlertKey, step: Step) -> Bool {
   now = StoredAlert { ..was, progress: was.progress.after(step) }
   tx.save(access.alerts_for_job(), was, now)
   now != was
+}
+
+// Puts each failed alert whose change is under a week old back to waiting. Returns their number.
+pub fn retry_failed(edit tx: Tx, staff: Staff<Text>) -> Int {
+  claim never uses Db.write except [retry]
+
+  failed = access.alerts_for_staff(staff).where("""
+    delivery = 'failed' and change_id in (
+      select repeater_change.id from {access.changes()}
+      where repeater_change.made_at > now() - {give_up_after})
+    """)
+
+  // A week's alerts may be too many to hold at once, so this takes one member's at a time.
+  var count = 0
+  for member_id in tx.all<Int>("select distinct member_id from {failed} order by member_id") {
+    for alert in tx.all<StoredAlert>(
+      "select * from {failed} where member_id = {member_id} order by change_id"
+    ) {
+      retry(edit tx, staff, alert)
+      count += 1
+    }
+  }
+
+  count
+}
+
+// `alert` is as this transaction read it.
+fn retry(edit tx: Tx, staff: Staff<Text>, alert: StoredAlert) {
+  claim before Tx.save<Alerts, Everyone, StoredAlert>(_, _, was, now) {
+    was == alert and now == StoredAlert { ..alert, progress: alert.progress.after(:retry) }
+  }
+
+  claim if succeeds {
+    Tx.save<Alerts, Everyone, StoredAlert> called
+      and start(_, alert.member_id, alert.change_id) called
+  }
+
+  claim never uses Db.write except [Tx.save]
+
+  retried = StoredAlert { ..alert, progress: alert.progress.after(:retry) }
+  tx.save(access.alerts_for_staff(staff), alert, retried)
+  start(edit tx, alert.member_id, alert.change_id)
 }

@@ -32,11 +32,8 @@ pub fn with_token(name: Str, token: Str) -> TestClient {
 pub fn admin() -> TestClient { with_token("admin", admin_token) }
 
 pub fn add_member(name: Str, role: Str = "member") -> TestClient {
-  body = json.object()
-    .put("name", name)
-    .put("email", "{name}@example.com")
-    .put("role", role)
-    .finish()
+  body =
+    json.object().put("name", name).put("email", "{name}@example.com").put("role", role).finish()
   id = admin().post("/accounts", body).int_at("id")
   with_token(name, admin().post("/accounts/{id}/token", "").text_at("token"))
 }

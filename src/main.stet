@@ -39,15 +39,17 @@ claim never uses OfMember.writable except [access.editable_own_searches]
 // Only a search that's already saved skips the check for impossible values.
 claim never uses search.parse except [search.parse_new, saved_searches.run, fan_out.watches_of]
 
-// Only a try of the email job sends mail, or moves an alert on.
+// Only a try of the email job sends mail. Only that and a retry by staff move an alert on.
 claim never uses mail.try_send_smtp_if except [delivery.send]
 claim never uses delivery.take_step except [delivery.send, delivery.save]
+claim never uses access.alerts_for_staff except [delivery.retry_failed]
 
 // Apart from these, a statement only reaches the searches, alerts and account of whoever is signed
 // in. `column` only tells the library which column has a table's ids.
 claim never uses OfMember.whole except [
   access.sign_in,
   access.accounts_for_staff,
+  access.alerts_for_staff,
   access.Searches.column,
   access.searches_for_job,
   access.alerts_for_job,

@@ -2,8 +2,9 @@
 //
 // An alert is marked `unconfirmed` just before the relay gets the line that completes its email,
 // and only a `waiting` alert can be marked. The mark is only undone by the try that made it, once
-// that knows that the relay didn't take the email. So a crash or a lost reply at that moment may
-// lose an email, but can't repeat one.
+// that knows that the relay didn't take the email. It then leaves the alert `waiting`, or `failed`
+// for staff to retry. So a crash or a lost reply at that moment may lose an email, but can't repeat
+// one.
 import json { Json }
 import sql { Row }
 
@@ -25,18 +26,25 @@ pub type Step =
   | mark(Text)         // The try may only complete its email if this changes the alert.
   | defer(mark: Text)  // The relay didn't take it.
   | end(Ending, mark: Text?)
+  | retry  // Staff ask for a failed email to be tried again.
 
 pub fn Progress.after(self, step: Step) -> Progress {
   // An email that's owed can always be tried, and is owed again if the relay didn't take it.
   claim if step is :mark(_) { (result != self) == (@delivery == :waiting) }
   claim if step is :defer(mark) and @mark == mark { result.delivery == :waiting }
+  claim if step is :retry and @delivery == :failed { result.delivery == :waiting }
 
-  // An alert only shows an ending that a try reported, and then nothing changes it.
+  // An alert only shows an ending that a try reported, and then nothing changes it, except that a
+  // failed one can be retried. A retry changes no other.
   claim if result != self and result.delivery is :sent | :canceled | :failed {
     step is :end(ending, _) and ending == result.delivery and result.mark is none
   }
 
-  claim if @delivery != :waiting and @mark is none { result == self }
+  claim if @delivery != :waiting and @mark is none {
+    result == self or (step is :retry and @delivery == :failed)
+  }
+
+  claim if step is :retry and @delivery != :failed { result == self }
 
   match step {
     :mark(mark) if @delivery == :waiting => Progress { delivery: :unconfirmed, mark }
@@ -46,18 +54,20 @@ pub fn Progress.after(self, step: Step) -> Progress {
         delivery,
         mark: none,
       }
+    :retry if @delivery == :failed => Progress { delivery: :waiting, mark: none }
     else => self
   }
 }
 
 // The proof that an alert is emailed at most once. Nothing calls it.
 //
-// `steps` are those that were saved for one alert, by any number of tries in any order. A try that
-// crashed just has no later step. `taken` has the marks of the tries whose email the relay takes,
-// if they get to complete it. delivery.stet proves that a try only defers if the relay didn't.
+// `steps` are those that were saved for one alert, by any number of tries and retries in any order.
+// A try that crashed just has no later step. `taken` has the marks of the tries whose email the
+// relay takes, if they get to complete it. delivery.stet proves that a try only defers, or fails
+// under its mark, if the relay didn't.
 pub fn count_emails(steps: [Step], taken: Set<Text>) -> Int {
   proved require every step in steps {
-    if step is :defer(mark) { not taken.has(mark) }
+    if step is :defer(mark) | :end(:failed, some(mark)) { not taken.has(mark) }
   }
 
   claim result <= 1
@@ -66,7 +76,7 @@ pub fn count_emails(steps: [Step], taken: Set<Text>) -> Int {
   for step in steps {
     invariant count == 0
       or (count == 1
-        and progress.delivery != :waiting
+        and progress.delivery is not (:waiting | :failed)
         and if progress.mark is some(mark) { taken.has(mark) })
 
     next = progress.after(step)

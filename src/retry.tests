@@ -76,6 +76,18 @@ test "two staff who retry at once only send the failed email of the last week, a
   })
 }
 
+test "a retry takes a change that's just under a week old, and not one that's just over" {
+  (age, count) = each((7 * 24h - 1m, 1), (7 * 24h, 0))
+  with_server(() => {
+    ann = add_member("ann")
+    _ = save_search(ann, "true")
+    set_peer("smtp", :status(550))
+    add_entry(ann, "Hill")
+    move_clock(age)
+    expect retry(admin()) == count
+  })
+}
+
 // ## Any history of changes and retries, against a plain model
 
 // What the relay does with each email for now.
