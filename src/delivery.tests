@@ -169,6 +169,26 @@ test "an email that's deferred after the relay has read all of it is offered aga
   })
 }
 
+test "a retry leaves alone an email that's being completed, and takes it once it's refused" {
+  with_relay("127.0.0.1:2525", is_local: true, () => {
+    ann = add_member("ann")
+    _ = save_search(ann, "true")
+    _ = ann.post("/repeaters", mount_tom)
+    for (answer, delivery, count) in [
+      ("552 5.3.4 too large", "failed", 1),
+      ("250 taken", "sent", 0),
+    ] {
+      accept_recipient()
+      expect read_email().ends_with("\r\n.\r\n")
+      expect admin().post("/alerts/retry", "").int_at("retried") == 0
+      say([copy answer])
+      close("relay")
+      expect ends_as(ann, delivery)
+      expect admin().post("/alerts/retry", "").int_at("retried") == count
+    }
+  })
+}
+
 test "an email isn't completed if its member is removed as it's being sent" {
   with_relay("127.0.0.1:2525", is_local: true, () => {
     ann = add_member("ann")

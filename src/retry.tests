@@ -1,7 +1,8 @@
 // Staff can have the emails that failed tried again.
 import json
 import tasks
-import server/scenarios { TestClient, checkpoint, kill, move_clock, set_peer, wait }
+import server/scenarios { TestClient, becomes_true, checkpoint, kill, move_clock, set_peer, wait }
+import server/test_db
 import ./helpers { add_member, admin, mount_tom, save_search, with_server }
 
 with scenarios
@@ -85,6 +86,35 @@ test "a retry takes a change that's just under a week old, and not one that's ju
     add_entry(ann, "Hill")
     move_clock(age)
     expect retry(admin()) == count
+  })
+}
+
+test "whatever fails during retries, the email is sent once, or is shown as unconfirmed" {
+  set_time_limit(10m)
+  with_server(() => {
+    (ann, since) = (add_member("ann"), checkpoint())
+    _ = save_search(ann, "true")
+    set_peer("smtp", :status(550))
+    add_entry(ann, "Hill")
+    set_peer("smtp", :ok)
+
+    simulate(() => {
+      _ = tasks.map_index(2, _ => admin().post("/alerts/retry", ""))
+      wait(2s)
+    })
+
+    expect retry(admin()) <= 1
+
+    // This skips the waits between tries.
+    expect becomes_true(5m, () => {
+      move_clock(5m)
+      wait(2s)
+      test_db.rows("select id from st_jobs").is_empty()
+    })
+
+    count = since.outgoing_calls("MAIL").size
+    expect (deliveries(ann) == ["sent"] and count == 1)
+      or (deliveries(ann) == ["unconfirmed"] and count <= 1)
   })
 }
 

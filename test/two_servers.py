@@ -19,12 +19,16 @@ FIRST_PORT = int(os.environ["PORT"])
 PORTS = [FIRST_PORT, FIRST_PORT + 1]
 RELAY_PORT = FIRST_PORT + 2
 inbox = []  # (address, body)
+refusing = threading.Event()  # While it's set, the relay refuses every address.
 
 
 class Relay(socketserver.StreamRequestHandler):
     def handle(self):
         self.wfile.write(b"220 ready\r\n")
         for line in self.rfile:
+            if line.startswith(b"RCPT") and refusing.is_set():
+                self.wfile.write(b"550 relay not permitted\r\n")
+                continue
             if line.startswith(b"DATA"):
                 self.wfile.write(b"354 go on\r\n")
                 if not self.read_email():
@@ -161,6 +165,38 @@ def emails_match_a_plain_model():
         call(tokens[address], "DELETE", f"/searches/{search_id}", status=204)
 
 
+def refused_emails_arrive_once():
+    """Staff keep retrying on both servers, before and after the relay is put right."""
+    inbox.clear()
+    tokens = {f"r{n}@example.com": add_member(f"r{n}@example.com") for n in range(20)}
+    for token in tokens.values():
+        search = {"name": "Mine", "filter": 'location starts_with "refused"'}
+        call(token, "POST", "/searches", search, 201)
+
+    def all_are(delivery):
+        lists = [call(token, "GET", "/alerts?limit=100")["items"] for token in tokens.values()]
+        return [alert["delivery"] for alerts in lists for alert in alerts] == [delivery] * 1000
+
+    def retry(_):
+        return call(ADMIN, "POST", "/alerts/retry")["retried"]
+
+    refusing.set()
+    locations = [f"refused-{n}" for n in range(50)]
+    for location in locations:
+        call(ADMIN, "POST", "/repeaters", random_details(random.Random(1), location), 201)
+    wait_until("the refusals", lambda: all_are("failed"))
+
+    with ThreadPoolExecutor(4) as pool:
+        assert sum(pool.map(retry, range(20))) >= 1000
+        wait_until("the second refusals", lambda: all_are("failed"))
+        refusing.clear()
+        assert sum(pool.map(retry, range(20))) == 1000
+
+    wait_until("the retried emails", lambda: all_are("sent"))
+    got = [(address, re.search(r"Location: (\S+)", body)[1]) for address, body in inbox]
+    assert sorted(got) == sorted((address, place) for address in tokens for place in locations)
+
+
 def the_largest_batch_is_alerted():
     """A whole batch of members have all the searches they may, each as long as it may be."""
     inbox.clear()
@@ -227,6 +263,7 @@ def main():
     try:
         wait_until("the servers", lambda: all(map(is_up, PORTS)))
         emails_match_a_plain_model()
+        refused_emails_arrive_once()
         the_largest_batch_is_alerted()
         the_slowest_searches_are_alerted()
     finally:
