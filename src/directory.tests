@@ -1,6 +1,6 @@
 import json
 import tasks
-import server/scenarios
+import server/scenarios { checkpoint, wait }
 import server/test_db
 import ./band_plan { Segment }
 import ./fields { Field }
@@ -113,6 +113,77 @@ test "an entry that breaks the band plan is refused, unless it's marked split" {
 
     split = ann.post("/repeaters", mount_tom.replace("-600000", `600000,"split":true`))
     expect split.int_at("input_hz") == 147_540_000
+  })
+}
+
+fn split_entry(output_hz: Int, offset_hz: Int) -> Text {
+  harbor.replace(
+    `442100000,"offset_hz":5000000`,
+    "{output_hz},\"offset_hz\":{offset_hz},\"split\":true",
+  )
+}
+
+fn says_hertz(reply: scenarios.Reply) -> Bool {
+  reply.status() == 422 and reply.contains("frequencies are in hertz")
+}
+
+test "an output or an input below 28 MHz is refused, even for a split" {
+  with_server(() => {
+    ann = add_member("ann")
+    expect says_hertz(ann.post("/repeaters", split_entry(442_100, 5_000)))
+    expect says_hertz(ann.post("/repeaters", split_entry(27_999_999, 1)))
+    expect says_hertz(ann.post("/repeaters", split_entry(29_000_000, -1_000_001)))
+    expect ann.get("/repeaters").int_at("items.size") == 0
+
+    expect ann.post("/repeaters", split_entry(29_000_000, -1_000_000)).status() == 201
+    expect says_hertz(ann.patch("/repeaters/1", `{"output_hz":28999999}`))
+    expect ann.patch("/repeaters/1", `{"output_hz":28000000,"offset_hz":0}`).status() == 200
+
+    crossband = ann.post("/repeaters", split_entry(2_441_500_000, -1_188_500_000))
+    expect crossband.status() == 201 and crossband.json_at("band") == "null"
+  })
+}
+
+test "a low frequency that's wrong in another way too keeps that status and code" {
+  with_server(() => {
+    ann = add_member("ann")
+    for (body, code) in [
+      (harbor.replace("442100000", "442100"), "no_segment"),
+      (harbor.replace("5000000", "-442000000"), "nonstandard_offset"),
+      (split_entry(442_100, -5_000_000), "impossible_input"),
+    ] {
+      reply = ann.post("/repeaters", body)
+      expect says_hertz(reply) and reply.text_at("code") == code
+    }
+
+    expect ann.post("/repeaters", split_entry(0, 5_000)).status() == 400
+  })
+}
+
+test "an entry that was stored below 28 MHz can be read, and an edit has to bring it into range" {
+  with_server(() => {
+    (ann, since) = (add_member("ann"), checkpoint())
+    filter = `mode in ("DMR", "c4fm")`
+    send_sql("insert into saved_search (member_id, name, filter) values (2, 'Old', {filter})")
+    send_sql("""
+      insert into repeater (output_hz, input_hz, offset_hz, split, location, county, mode, status)
+      values (442100, 447100, 5000, true, 'Hill', 'North', 'dmr', 'on_air')
+      """)
+    stored = ann.get("/repeaters/1").body
+    expect ann.get("/searches/1/repeaters").json_at("items.0") == stored
+
+    for patch in [`{"tone":"CC1"}`, `{"status":"off_air"}`, `{"county":"north"}`] {
+      expect says_hertz(ann.patch("/repeaters/1", patch))
+    }
+
+    for no_change in ["\{}", `{"output_hz":442100,"tone":null}`] {
+      expect ann.patch("/repeaters/1", no_change).body == stored
+    }
+
+    expect ann.patch("/repeaters/1", `{"output_hz":442100000,"offset_hz":5000000}`).status() == 200
+    wait(3s)
+    expect since.outgoing_calls("MAIL ann@example.com").size == 1
+    expect ann.get("/alerts").int_at("items.0.before.output_hz") == 442_100
   })
 }
 
