@@ -13,12 +13,18 @@ pub type Approved {
   claim @input_hz == @details.output_hz + @details.offset_hz
   claim @details.split or is_standard(@details.output_hz, @details.offset_hz)
   claim names_band(@band, @details.output_hz)
+  claim is_in_hertz(@details.output_hz, @input_hz)
 
-// The band plan's rule as SPEC.md words it.
+// The band plan's rule as SPEC.md words it, and the floor that even a split has.
 pub spec fn fits_plan(entry: Repeater) -> Bool {
   entry.input_hz == entry.output_hz + entry.offset_hz
     and (entry.split or is_standard(entry.output_hz, entry.offset_hz))
     and names_band(entry.band, entry.output_hz)
+    and is_in_hertz(entry.output_hz, entry.input_hz)
+}
+
+spec fn is_in_hertz(output_hz: Int, input_hz: Int) -> Bool {
+  output_hz >= 28_000_000 and input_hz >= 28_000_000
 }
 
 spec fn is_standard(output_hz: Int, offset_hz: Int) -> Bool {
