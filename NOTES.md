@@ -5,8 +5,6 @@
   usual US plan, and is fixed in src/band_plan.stet. If a later plan disagrees with stored entries,
   the same release has to correct them or mark them split. It also has to replace the database's copy
   of the plan, which is a constraint in src/database.stet.
-- **May a split have an output that no segment holds?** Yes, since SPEC.md exempts a split from the
-  plan. That also lets a mistyped frequency in, if the entry is marked split.
 - **Is a lost email better than a second copy?** SPEC.md says "at most once", so yes. If it can't be
   known whether the relay took an email, it isn't sent again, and the alert stays `unconfirmed`. A
   crash leaves the emails that were then being completed that way.
@@ -35,11 +33,14 @@
 7. No other member can see or delete my searches, or see my alerts or my address.
 8. A search matches the same entries whether I run it or it's tested for an alert.
 9. Every entry and search that an earlier release stored can still be read.
+10. No write leaves an entry's output or input below 28,000,000 Hz, even for a split.
 
 ## Other rules
 - An entry is never deleted. Taking it off the air is an edit of its status.
 - Two entries may have the same frequency and location.
-- An output or an input is from 1 Hz to 3 THz, even for a split.
+- A split may lie outside every band, up to 3 THz.
+- An entry that an earlier release stored below 28,000,000 Hz stays until an edit brings it into range.
+  Any other edit of it gets 422, unless it changes nothing.
 - An entry may be marked split though its offset is the standard one.
 - A tone, a location, a county or a search's name is one line of up to 200 characters.
 - An edit that changes nothing alerts nobody, but correcting capitals or spaces is a change. Members

@@ -42,12 +42,13 @@ spec fn names_band(title: Text?, output_hz: Int) -> Bool {
   }
 }
 
-pub type Refusal = no_segment | nonstandard_offset(Segment) | impossible_input
+pub type Refusal = no_segment | nonstandard_offset(Segment) | impossible_input | too_low
 
 pub fn approve(take details: Details) -> Approved {
   claim succeeds
     == if details.split {
-      1 <= details.output_hz + details.offset_hz <= band_plan.max_hz
+      is_in_hertz(details.output_hz, details.output_hz + details.offset_hz)
+        and details.output_hz + details.offset_hz <= band_plan.max_hz
     } else {
       is_standard(details.output_hz, details.offset_hz)
     }
@@ -60,8 +61,14 @@ pub fn approve(take details: Details) -> Approved {
   }
 
   input_hz = Frequency.of(details.output_hz + details.offset_hz) else fail Refusal.impossible_input
+  if is_too_low(details) { fail Refusal.too_low }
+
   band = band_plan.band_of(details.output_hz).map(found => copy found.title)
   Approved { details, input_hz, band }
+}
+
+pub fn is_too_low(details: Details) -> Bool {
+  min(details.output_hz, details.output_hz + details.offset_hz) < band_plan.min_hz
 }
 
 // The row to store.

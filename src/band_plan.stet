@@ -8,6 +8,7 @@ pub const min_hz = 28_000_000
 // Radio ends at 3 THz.
 pub const max_hz = 3_000_000_000_000
 
+// This goes below `min_hz`, so that entries from before that limit can be read.
 pub type Frequency = Int where 1 <= it <= max_hz
 pub type Offset = Int where -max_hz <= it <= max_hz
 

@@ -6,7 +6,7 @@ import server/http { Created, SignedIn }
 import server/owned
 import server/verbs { Verbs }
 import ./access
-import ./approval { Approved }
+import ./approval { Approved, Refusal }
 import ./band_plan
 import ./edits
 import ./repeater { Details, Repeater }
@@ -45,27 +45,34 @@ fn update(member: SignedIn<Text>, edit tx: Tx, id: Int, patch: http.Patch<Detail
   }
 
   before = error.found(tx.find<Repeater>(access.repeaters(member), id))
-  edits.update(edit tx, member, before, approve(patch.applied_to(before.details())))
+  details = patch.applied_to(before.details())
+
+  // An entry from before the limit on low frequencies only has to meet it if it's changed.
+  if details == before.details() { return before }
+  edits.update(edit tx, member, before, approve(details))
 }
 
 fn approve(details: Details) -> Approved {
   approval.approve(details) catch refusal {
-    fail match refusal {
-      :no_segment => error.new(
-        422,
-        "No segment of the band plan holds that output. Correct it, or mark the entry split.",
-        code: "no_segment",
-      )
-      :nonstandard_offset(segment) => error.new(
-        422,
-        "The standard offset there is {segment.offset_hz} Hz. Use it, or mark the entry split.",
-        code: "nonstandard_offset",
-      )
-      :impossible_input => error.new(
-        422,
-        "The output plus the offset isn't a radio frequency.",
-        code: "impossible_input",
-      )
-    }
+    fail error.new(422, advice(details, refusal), code: "{code_of(refusal)}")
+  }
+}
+
+table code_of(refusal: Refusal) -> Literal {
+  :no_segment            => "no_segment"
+  :nonstandard_offset(_) => "nonstandard_offset"
+  :impossible_input      => "impossible_input"
+  :too_low               => "frequency_too_low"
+}
+
+fn advice(details: Details, refusal: Refusal) -> error.Sentence {
+  // Whatever else is wrong with a frequency that low, its unit is the first thing to correct.
+  match if approval.is_too_low(details) { Refusal.too_low } else { refusal } {
+    :too_low => "The output and the input have to be at least {band_plan.min_hz}, as frequencies are in hertz."
+    :no_segment =>
+      "No segment of the band plan holds that output. Correct it, or mark the entry split."
+    :nonstandard_offset(segment) =>
+      "The standard offset there is {segment.offset_hz} Hz. Use it, or mark the entry split."
+    :impossible_input => "The output plus the offset isn't a radio frequency."
   }
 }
