@@ -1,23 +1,9 @@
 # Notes
 
 ## Open questions
-- **Which band plan?** SPEC.md names none, and plans differ by region. This one is modeled on the
-  usual US plan, and is fixed in src/band_plan.stet. If a later plan disagrees with stored entries,
-  the same release has to correct them or mark them split. It also has to replace the database's copy
-  of the plan, which is a constraint in src/database.stet.
-- **Is a lost email better than a second copy?** SPEC.md says "at most once", so yes. If it can't be
-  known whether the relay took an email, it isn't sent again, and the alert stays `unconfirmed`. A
-  crash leaves the emails that were then being completed that way.
-- **May one member slow the others down?** For now, yes, since members are known to staff. Nothing
-  limits their entries, edits or requests. With 2,000 entries made for it, 32 slow searches at once
-  held up another member's request for 16 s. A rate limit would stop that, but also a club's import.
-- **Who is a member?** Whoever staff add. There's no sign-up, and staff's word is taken for an
-  address. All clubs share the one directory, and any member may edit any entry. Two accounts may have
-  the same address, and each gets its own email.
-- **May members learn how many searches the others save?** For now, yes. Searches are numbered in one
-  sequence, so the gaps in my ids count everyone else's. They don't show whose, or what they say.
-- **Does rule 7 bind staff?** No. They see every address, and can give themselves any member's token.
-  Removing one of them doesn't end the tokens that they made for other accounts.
+- **Is a change "past" if its alerts are still being worked out as the server is upgraded?** It's taken
+  not to be. It's judged by the new release's rule for searches, so that rule 8 holds. A change that
+  has been judged is never judged again.
 
 ## What must always hold
 1. An entry's input frequency is its output frequency plus its offset.
@@ -36,6 +22,19 @@
 10. No write leaves an entry's output or input below 28,000,000 Hz, even for a split.
 
 ## Other rules
+The owner has settled these:
+- The band plan is the US-style one in src/band_plan.stet. A release that changes it has to correct or
+  mark split the entries that disagree, and replace the constraint in src/database.stet.
+- At most once wins over always. If it can't be known whether the relay took an email, as after a
+  crash, the alert stays `unconfirmed`, and isn't sent again even by a retry.
+- Staff add members, and their word is taken for an address. Any member may edit any entry. Two
+  accounts may share an address, and each gets its own email.
+- There's no rate limit, so one member can slow the others down.
+- Search ids may have gaps, which show how many searches the others save.
+- Staff are trusted with addresses and tokens, so rule 7 doesn't bind them. Removing one of them
+  doesn't end the tokens that they made for other accounts.
+
+The rest:
 - An entry is never deleted. Taking it off the air is an edit of its status.
 - Two entries may have the same frequency and location.
 - A split may lie outside every band, up to 3 THz.
