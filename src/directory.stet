@@ -68,7 +68,7 @@ table code_of(refusal: Refusal) -> Literal {
 fn advice(details: Details, refusal: Refusal) -> error.Sentence {
   // Whatever else is wrong with a frequency that low, its unit is the first thing to correct.
   match if approval.is_too_low(details) { Refusal.too_low } else { refusal } {
-    :too_low => "The output and the input have to be at least {band_plan.min_hz}, as frequencies are in hertz."
+    :too_low => "The output or the input is below {band_plan.min_hz}, and frequencies are in hertz."
     :no_segment =>
       "No segment of the band plan holds that output. Correct it, or mark the entry split."
     :nonstandard_offset(segment) =>
