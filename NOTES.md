@@ -1,9 +1,11 @@
 # Notes
 
 ## Open questions
-- **Is a change "past" if its alerts are still being worked out as the server is upgraded?** It's taken
-  not to be. It's judged by the new release's rule for searches, so that rule 8 holds. A change that
-  has been judged is never judged again.
+- **Is an empty `near`, as in `GET /repeaters?near=`, no point or a bad one?** It's taken to be bad,
+  and gets 400, though an empty `filter` or `sort` counts as left out. A JSON null is no point.
+- **Does rule 11 bind staff?** No route shows them a member's point or distances. But they can still
+  make a token for any member, or change where that member's emails go, and are taken to be trusted
+  with that as they are under rule 7.
 
 ## What must always hold
 1. An entry's input frequency is its output frequency plus its offset.
@@ -20,6 +22,10 @@
 8. A search matches the same entries whether I run it or it's tested for an alert.
 9. Every entry and search that an earlier release stored can still be read.
 10. No write leaves an entry's output or input below 28,000,000 Hz, even for a split.
+11. Neither my search's point nor a distance from it reaches another member or the log.
+12. An entry has the same distance in my list as in my alerts, so it matches both or neither, even at
+    the very edge of my range.
+13. A stored entry has both coordinates or neither.
 
 ## Other rules
 The owner has settled these:
@@ -33,6 +39,8 @@ The owner has settled these:
 - Search ids may have gaps, which show how many searches the others save.
 - Staff are trusted with addresses and tokens, so rule 7 doesn't bind them. Removing one of them
   doesn't end the tokens that they made for other accounts.
+- A change whose alerts are still being worked out during an upgrade is judged by the new release.
+  One that has been judged is never judged again.
 
 The rest:
 - An entry is never deleted. Taking it off the air is an edit of its status.
@@ -42,8 +50,13 @@ The rest:
   Any other edit of it gets 422, unless it changes nothing.
 - An entry may be marked split though its offset is the standard one.
 - A tone, a location, a county or a search's name is one line of up to 200 characters.
-- An edit that changes nothing alerts nobody, but correcting capitals or spaces is a change. Members
-  are alerted of their own edits too.
+- An edit that changes nothing alerts nobody, nor does one whose coordinates round to what's stored.
+  Correcting capitals or spaces is a change. Members are alerted of their own edits too.
+- Coordinates are rounded from the digits that were sent, however many there are.
+- A number in a `near` may have a plus sign, leading zeros or an exponent. It may only have ordinary
+  spaces around it, and a locator may have none.
+- A `near` in the query of `GET /searches/:id/repeaters` is ignored.
+- An email about a new entry has no "was" in its distances. `GET /alerts` shows no distances.
 - The only space that searches and sorts ignore is the ordinary one, U+0020. Sorts otherwise follow
   the database's collation.
 - A search hears only of changes made after it was saved. It can't be edited, only deleted.
