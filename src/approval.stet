@@ -87,5 +87,6 @@ pub fn Approved.with_id(self, id: Id<Repeaters>) -> Repeater {
     county: @details.county,
     mode: @details.mode,
     status: @details.status,
+    callsign: @details.callsign,
   }
 }

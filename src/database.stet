@@ -108,5 +108,6 @@ pub Migrations is db.Schema {
         update account set token_hash = null where id = 1
         """,
     ).ignorable(),
+    db.step("add_repeater_callsign", "alter table repeater add column callsign text"),
   ]
 }

@@ -4,7 +4,10 @@ import server/scenarios { checkpoint, wait }
 import server/test_db
 import ./band_plan { Segment }
 import ./fields { Field }
-import ./helpers { add_member, entries_in, harbor, listing, mount_tom, send_sql, with_server }
+import ./helpers {
+  add_member, entries_in, harbor, harbor_with, listing, save_search, mount_tom, send_sql,
+  with_server,
+}
 import ./repeater { Repeater }
 import ./search
 
@@ -91,7 +94,7 @@ test "an entry is stored with its input and its band, for every member to see" {
     expect added.body
       == `{"id":1,"band":"2m","output_hz":146940000,"input_hz":146340000,`
         + `"offset_hz":-600000,"split":false,"tone":"88.5","location":"Mount Tom","county":"North",`
-        + `"mode":"fm","status":"on_air"}`
+        + `"mode":"fm","status":"on_air","callsign":null}`
 
     bo = add_member("bo")
     expect bo.get("/repeaters/1").body == added.body and bo.get("/repeaters/2").status() == 404
@@ -202,6 +205,52 @@ test "a malformed entry gets 400" {
   })
 }
 
+test "a callsign is stored as typed, may be shared, and is edited like any other field" {
+  with_server(() => {
+    (ann, since) = (add_member("ann"), checkpoint())
+    for callsign in ["K7A", "w7abc/R", "w7abc/R", "VE7ABC-10/mm"] {
+      id = ann.post("/repeaters", harbor_with("\"callsign\":\"{callsign}\"")).int_at("id")
+      expect ann.get("/repeaters/{id}").text_at("callsign") == callsign
+    }
+
+    expect listed(ann, `callsign = "W7ABC/r"`).map(entry => entry.id.value) == [2, 3]
+    _ = save_search(ann, `callsign = "k7a"`)
+    expect ann.patch("/repeaters/1", `{"tone":"CC1"}`).text_at("callsign") == "K7A"
+    wait(3s)
+    expect ann.patch("/repeaters/1", `{"callsign":null}`).json_at("callsign") == "null"
+    wait(3s)
+    expect since.outgoing_calls("MAIL").map(email => email.header("subject")) == [
+      "Repeater changed: K7A 442.100 MHz at Harbor Light",
+      "Repeater changed: 442.100 MHz at Harbor Light",
+    ]
+  })
+}
+
+test "any other callsign gets 400, which names the field" {
+  with_server(() => {
+    ann = add_member("ann")
+    _ = ann.post("/repeaters", harbor)
+    for bad in [
+      `""`,
+      `"K7"`,
+      `"VE7ABC-10/mmm"`,
+      `"W7 ABC"`,
+      `"W7ABC "`,
+      `"W7_A"`,
+      `"WØABC"`,
+      "1234",
+    ] {
+      member = "\"callsign\":{bad}"
+      for reply in [
+        ann.post("/repeaters", harbor_with(member)),
+        ann.patch("/repeaters/1", "\{{member}}"),
+      ] {
+        expect (bad, reply.status(), reply.text_at("field")) == (bad, 400, "callsign")
+      }
+    }
+  })
+}
+
 test "any member can edit an entry, and its input and band follow" {
   with_server(() => {
     (ann, bo) = (add_member("ann"), add_member("bo"))
@@ -211,7 +260,7 @@ test "any member can edit an entry, and its input and band follow" {
     expect moved.body
       == `{"id":1,"band":"70cm","output_hz":447000000,"input_hz":442000000,`
         + `"offset_hz":-5000000,"split":false,"tone":null,"location":"Mount Tom","county":"North",`
-        + `"mode":"fm","status":"on_air"}`
+        + `"mode":"fm","status":"on_air","callsign":null}`
     expect ann.get("/repeaters/1").body == moved.body and ann.get("/repeaters/2").body == other.body
     expect bo.patch("/repeaters/3", `{"status":"off_air"}`).status() == 404
   })

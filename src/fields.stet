@@ -19,6 +19,7 @@ pub type Field =
   | county
   | mode
   | status
+  | callsign
 
 // An entry, and the key of each of its texts.
 pub data Keyed is Row {
@@ -29,6 +30,7 @@ pub data Keyed is Row {
   county_key: Text,
   mode_key: Text,
   status_key: Text,
+  callsign_key: Text?,
 }
 
 // These are `spelling.key_of` in SQL. Under "C", `lower` only changes ASCII letters. The keys then
@@ -41,7 +43,8 @@ pub fn keyed(entries: sql.Rows<Repeaters>) -> sql.Rows<Keyed> {
       lower(btrim(location) collate "C") collate "default" as location_key,
       lower(btrim(county) collate "C") collate "default" as county_key,
       lower(btrim(mode) collate "C") collate "default" as mode_key,
-      lower(btrim(status) collate "C") collate "default" as status_key
+      lower(btrim(status) collate "C") collate "default" as status_key,
+      lower(btrim(callsign) collate "C") collate "default" as callsign_key
     from {entries}
     """
 }
@@ -61,6 +64,7 @@ pub fn Field.column(self) -> db_query.FieldOf<Keyed> {
     :county => text_column("county", "county_key")
     :mode => text_column("mode", "mode_key")
     :status => text_column("status", "status_key")
+    :callsign => text_column("callsign", "callsign_key")
   }
 }
 
@@ -84,6 +88,7 @@ pub fn Field.value_in(self, entry: Repeater) -> Value {
     :county => :text(key_of(entry.county))
     :mode => :text(key_of(entry.mode.name))
     :status => :text(key_of(entry.status.name))
+    :callsign => if entry.callsign is some(callsign) { :text(key_of(callsign)) } else { :null }
   }
 }
 
@@ -102,6 +107,7 @@ pub spec fn is_record_of(record: filters.Record, entry: Repeater) -> Bool {
     and has_text(record, "county", entry.county)
     and has_text(record, "mode", entry.mode.name)
     and has_text(record, "status", entry.status.name)
+    and has_text(record, "callsign", entry.callsign)
 }
 
 spec fn has_int(record: filters.Record, name: Str, value: Int) -> Bool {

@@ -51,6 +51,9 @@ pub const harbor: Str = """
   \{"output_hz":442100000,"offset_hz":5000000,"location":"Harbor Light","county":"Coast","mode":"dmr"}
   """
 
+// The second of those, with more members, such as `"callsign":"W7ABC"`.
+pub fn harbor_with(members: Str) -> Text { harbor.replace("}", ",{members}}") }
+
 // The path that lists the entries that match.
 pub fn listing(filter: Str, sort: Str = "") -> Text {
   "/repeaters?filter={filter.percent_encode()}&sort={sort}"

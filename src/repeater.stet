@@ -12,6 +12,12 @@ pub Mode is Json, Row
 pub type Status = planned | on_air | off_air
 pub Status is Json, Row
 
+pub type Callsign = Text
+  where 3 <= it.size <= 12 and it.bytes.all(byte => is_callsign_byte(byte)),
+    "must be 3 to 12 ASCII letters, digits, slashes or hyphens"
+
+fn is_callsign_byte(byte: u8) -> Bool { byte is 'A'..='Z' | 'a'..='z' | '0'..='9' | '/' | '-' }
+
 // What a member writes. The band and the input frequency follow from it.
 pub data Details is Json {
   output_hz: Frequency,
@@ -22,6 +28,7 @@ pub data Details is Json {
   county: Line,
   mode: Mode,
   status: Status = :on_air,
+  callsign: Callsign? = none,
 }
 
 // An entry as it's stored and shown. Each change keeps copies as JSON, so a new field needs a
@@ -38,6 +45,7 @@ pub data Repeater {
   county: Line,
   mode: Mode,
   status: Status,
+  callsign: Callsign? = none,
 }
 
 pub Repeater is Json {
@@ -57,5 +65,6 @@ pub fn Repeater.details(self) -> Details {
     county: @county,
     mode: @mode,
     status: @status,
+    callsign: @callsign,
   }
 }

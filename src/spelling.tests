@@ -83,7 +83,7 @@ test "what was stored before follows the rule too, though nobody is told of its 
 
 // ## A plain model of the rule, which uses none of the server's code
 
-const text_fields: List<Text> = ["band", "tone", "location", "county", "mode", "status"]
+const text_fields: List<Text> = ["band", "tone", "location", "county", "mode", "status", "callsign"]
 
 fn text_in(entry: Repeater, field: Str) -> Text? {
   json.parse(json.encode(entry)).at(field).opt_text().map(text => copy text)
@@ -158,7 +158,7 @@ const typed: List<Text> = [
   "📡".repeat(198) + "b",
 ]
 
-// Each of `typed` is in each free field of some entry, and one entry has no tone or band.
+// Each of `typed` is in each free field of some entry, and one entry has no tone, band or callsign.
 fn add_typed_entries(member: TestClient) -> List<Repeater> {
   for at, county in typed {
     body = json.object()
@@ -169,6 +169,7 @@ fn add_typed_entries(member: TestClient) -> List<Repeater> {
       .put("county", county)
       .put("mode", ["fm", "dmr", "p25"][at % 3])
       .put("status", ["on_air", "off_air"][at % 2])
+      .put("callsign", ["W7ABC", "k7m", "w7abc", "W7ABC/r", "W7ABC-1"][at % 5])
       .finish()
     expect member.post("/repeaters", body).status() == 201
   }

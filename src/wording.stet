@@ -6,7 +6,8 @@ import ./repeater { Repeater }
 
 pub fn subject(change: Change) -> Text {
   entry = change.after.value
-  "Repeater {event(change)}: {megahertz(entry.output_hz)} at {entry.location}"
+  callsign = if entry.callsign is some(known) { "{known} " } else { "" }
+  "Repeater {event(change)}: {callsign}{megahertz(entry.output_hz)} at {entry.location}"
 }
 
 pub fn body(change: Change, search_names: [Text]) -> Text {
@@ -42,6 +43,7 @@ table label(field: Field) -> Str {
   :county    => "County"
   :mode      => "Mode"
   :status    => "Status"
+  :callsign  => "Callsign"
 }
 
 fn shown(field: Field, entry: Repeater) -> Text {
@@ -57,6 +59,7 @@ fn shown(field: Field, entry: Repeater) -> Text {
     :county => copy entry.county
     :mode => copy entry.mode.name
     :status => entry.status.name.replace("_", " ")
+    :callsign => copy entry.callsign else "none"
   }
 }
 

@@ -21,6 +21,13 @@ test "the subject says what happened" {
     .starts_with("Repeater changed: ")
 }
 
+test "the subject has the callsign from after the change, if there is one" {
+  named = on_air.replace("}", `,"callsign":"w7abc/R"}`)
+  expect subject(change_of(on_air, named)) == "Repeater changed: w7abc/R 146.940 MHz at Mount Tom"
+  expect subject(change_of(named, on_air)) == "Repeater changed: 146.940 MHz at Mount Tom"
+  expect body(change_of(named, on_air), []).contains("\nCallsign: none (was w7abc/R)\n")
+}
+
 test "the body has the whole entry, what changed, and the searches that matched" {
   after = on_air.replace(`"88.5"`, "null").replace("on_air", "off_air")
   expect body(change_of(on_air, after), ["Home", "2m FM"]) == """
@@ -37,6 +44,7 @@ test "the body has the whole entry, what changed, and the searches that matched"
     County: North
     Mode: fm
     Status: off air (was on air)
+    Callsign: none
 
     It matched these saved searches of yours, before or after the change:
     - Home
