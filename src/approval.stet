@@ -1,5 +1,5 @@
-// The check of a write against the band plan. Only an Approved can be stored, and only `approve`
-// can make one.
+// The check of a write against the band plan, and that it leaves no half of a position. Only an
+// Approved can be stored, and only `approve` can make one.
 import server/row_ids { Id }
 import ./access { Repeaters }
 import ./band_plan { Band, Frequency, Segment }
@@ -14,6 +14,7 @@ pub type Approved {
   claim @details.split or is_standard(@details.output_hz, @details.offset_hz)
   claim names_band(@band, @details.output_hz)
   claim is_in_hertz(@details.output_hz, @input_hz)
+  claim (@details.latitude is none) == (@details.longitude is none)
 
 // The band plan's rule as SPEC.md words it, and the floor that even a split has.
 pub spec fn fits_plan(entry: Repeater) -> Bool {
@@ -21,6 +22,10 @@ pub spec fn fits_plan(entry: Repeater) -> Bool {
     and (entry.split or is_standard(entry.output_hz, entry.offset_hz))
     and names_band(entry.band, entry.output_hz)
     and is_in_hertz(entry.output_hz, entry.input_hz)
+}
+
+pub spec fn has_both_coordinates_or_neither(entry: Repeater) -> Bool {
+  (entry.latitude is none) == (entry.longitude is none)
 }
 
 spec fn is_in_hertz(output_hz: Int, input_hz: Int) -> Bool {
@@ -42,16 +47,22 @@ spec fn names_band(title: Text?, output_hz: Int) -> Bool {
   }
 }
 
-pub type Refusal = no_segment | nonstandard_offset(Segment) | impossible_input | too_low
+pub type Refusal =
+  | no_segment
+  | nonstandard_offset(Segment)
+  | impossible_input
+  | too_low
+  | incomplete_position
 
 pub fn approve(take details: Details) -> Approved {
   claim succeeds
-    == if details.split {
-      is_in_hertz(details.output_hz, details.output_hz + details.offset_hz)
-        and details.output_hz + details.offset_hz <= band_plan.max_hz
-    } else {
-      is_standard(details.output_hz, details.offset_hz)
-    }
+    == ((details.latitude is none) == (details.longitude is none)
+      and if details.split {
+        is_in_hertz(details.output_hz, details.output_hz + details.offset_hz)
+          and details.output_hz + details.offset_hz <= band_plan.max_hz
+      } else {
+        is_standard(details.output_hz, details.offset_hz)
+      })
 
   claim if succeeds { result.details == details }
 
@@ -62,6 +73,7 @@ pub fn approve(take details: Details) -> Approved {
 
   input_hz = Frequency.of(details.output_hz + details.offset_hz) else fail Refusal.impossible_input
   if is_too_low(details) { fail Refusal.too_low }
+  if (details.latitude is none) != (details.longitude is none) { fail Refusal.incomplete_position }
 
   band = band_plan.band_of(details.output_hz).map(found => copy found.title)
   Approved { details, input_hz, band }
@@ -74,6 +86,7 @@ pub fn is_too_low(details: Details) -> Bool {
 // The row to store.
 pub fn Approved.with_id(self, id: Id<Repeaters>) -> Repeater {
   claim fits_plan(result) and result.id == id and result.details() == @details
+  claim has_both_coordinates_or_neither(result)
 
   Repeater {
     id,
@@ -88,5 +101,7 @@ pub fn Approved.with_id(self, id: Id<Repeaters>) -> Repeater {
     mode: @details.mode,
     status: @details.status,
     callsign: @details.callsign,
+    latitude: @details.latitude?.rounded,
+    longitude: @details.longitude?.rounded,
   }
 }

@@ -109,5 +109,17 @@ pub Migrations is db.Schema {
         """,
     ).ignorable(),
     db.step("add_repeater_callsign", "alter table repeater add column callsign text"),
+    db.step(
+      "add_repeater_position",
+      """
+        alter table repeater add column latitude numeric(8, 6), add column longitude numeric(9, 6),
+          add constraint both_coordinates_or_neither
+            check ((latitude is null) = (longitude is null)) not valid
+        """,
+    ),
+    db.step(
+      "validate_position_check",
+      "alter table repeater validate constraint both_coordinates_or_neither",
+    ).ignorable(),
   ]
 }

@@ -63,6 +63,7 @@ table code_of(refusal: Refusal) -> Literal {
   :nonstandard_offset(_) => "nonstandard_offset"
   :impossible_input      => "impossible_input"
   :too_low               => "frequency_too_low"
+  :incomplete_position   => "incomplete_position"
 }
 
 fn advice(details: Details, refusal: Refusal) -> error.Sentence {
@@ -74,5 +75,6 @@ fn advice(details: Details, refusal: Refusal) -> error.Sentence {
     :nonstandard_offset(segment) =>
       "The standard offset there is {segment.offset_hz} Hz. Use it, or mark the entry split."
     :impossible_input => "The output plus the offset isn't a radio frequency."
+    :incomplete_position => "An entry needs both a latitude and a longitude, or neither."
   }
 }

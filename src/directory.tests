@@ -94,7 +94,7 @@ test "an entry is stored with its input and its band, for every member to see" {
     expect added.body
       == `{"id":1,"band":"2m","output_hz":146940000,"input_hz":146340000,`
         + `"offset_hz":-600000,"split":false,"tone":"88.5","location":"Mount Tom","county":"North",`
-        + `"mode":"fm","status":"on_air","callsign":null}`
+        + `"mode":"fm","status":"on_air","callsign":null,"latitude":null,"longitude":null}`
 
     bo = add_member("bo")
     expect bo.get("/repeaters/1").body == added.body and bo.get("/repeaters/2").status() == 404
@@ -217,7 +217,9 @@ test "a callsign is stored as typed, may be shared, and is edited like any other
     _ = save_search(ann, `callsign = "k7a"`)
     expect ann.patch("/repeaters/1", `{"tone":"CC1"}`).text_at("callsign") == "K7A"
     wait(3s)
-    expect ann.patch("/repeaters/1", `{"callsign":null}`).json_at("callsign") == "null"
+    expect ann.patch("/repeaters/1", `{"callsign":null,"latitude":null,"longitude":null}`)
+        .json_at("callsign")
+      == "null"
     wait(3s)
     expect since.outgoing_calls("MAIL").map(email => email.header("subject")) == [
       "Repeater changed: K7A 442.100 MHz at Harbor Light",
@@ -260,7 +262,7 @@ test "any member can edit an entry, and its input and band follow" {
     expect moved.body
       == `{"id":1,"band":"70cm","output_hz":447000000,"input_hz":442000000,`
         + `"offset_hz":-5000000,"split":false,"tone":null,"location":"Mount Tom","county":"North",`
-        + `"mode":"fm","status":"on_air","callsign":null}`
+        + `"mode":"fm","status":"on_air","callsign":null,"latitude":null,"longitude":null}`
     expect ann.get("/repeaters/1").body == moved.body and ann.get("/repeaters/2").body == other.body
     expect bo.patch("/repeaters/3", `{"status":"off_air"}`).status() == 404
   })
@@ -347,7 +349,13 @@ test "every comparison that's accepted is decided in memory, as it is in SQL" {
   with_server(() => {
     ann = add_member("ann")
     outside = mount_tom.replace("146940000", `70400000,"split":true,"status":"off_air"`)
-    for body in [mount_tom, harbor, outside.replace("North", `Î_%\\`).replace("88.5", "mount%")] {
+    placed = harbor_with(`"callsign":"2m-fm","latitude":2,"longitude":-0.000001`)
+    for body in [
+      mount_tom,
+      harbor,
+      placed,
+      outside.replace("North", `Î_%\\`).replace("88.5", "mount%"),
+    ] {
       _ = ann.post("/repeaters", body)
     }
 

@@ -9,7 +9,7 @@ import server/db_group
 import server/http { SignedIn }
 import server/row_ids { Id }
 import ./access { Repeaters }
-import ./approval { Approved, fits_plan }
+import ./approval { Approved, fits_plan, has_both_coordinates_or_neither }
 import ./changes
 import ./fan_out
 import ./repeater { Repeater }
@@ -39,7 +39,7 @@ pub fn update(edit tx: Tx, member: SignedIn<Text>, before: Repeater, entry: Appr
 // main.stet claims that nothing else can write to the table.
 
 fn insert(edit tx: Tx, member: SignedIn<Text>, entry: Repeater) {
-  proved require fits_plan(entry)
+  proved require fits_plan(entry) and has_both_coordinates_or_neither(entry)
   claim before Tx.insert<Repeaters, Everyone, Repeater>(_, _, stored) { stored == entry }
   claim if succeeds { Tx.insert<Repeaters, Everyone, Repeater> called }
   claim never uses Db.write except [Tx.insert, announce]
@@ -52,7 +52,7 @@ fn insert(edit tx: Tx, member: SignedIn<Text>, entry: Repeater) {
 }
 
 fn overwrite(edit tx: Tx, member: SignedIn<Text>, before: Repeater, after: Repeater) {
-  proved require fits_plan(after)
+  proved require fits_plan(after) and has_both_coordinates_or_neither(after)
   claim before Tx.save<Repeaters, Everyone, Repeater>(_, _, read, stored) {
     read == before and stored == after
   }

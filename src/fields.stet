@@ -1,5 +1,6 @@
 // The directory's fields, as a search names them. Each is both a column, for running a search as
 // SQL, and a value, for testing one entry in memory. The two have to agree.
+import decimal { Unbounded }
 import filters { Value }
 import sql { Row }
 import server/db_query
@@ -20,6 +21,8 @@ pub type Field =
   | mode
   | status
   | callsign
+  | latitude
+  | longitude
 
 // An entry, and the key of each of its texts.
 pub data Keyed is Row {
@@ -65,6 +68,8 @@ pub fn Field.column(self) -> db_query.FieldOf<Keyed> {
     :mode => text_column("mode", "mode_key")
     :status => text_column("status", "status_key")
     :callsign => text_column("callsign", "callsign_key")
+    :latitude => db_query.column("latitude", :decimal)
+    :longitude => db_query.column("longitude", :decimal)
   }
 }
 
@@ -89,7 +94,13 @@ pub fn Field.value_in(self, entry: Repeater) -> Value {
     :mode => :text(key_of(entry.mode.name))
     :status => :text(key_of(entry.status.name))
     :callsign => if entry.callsign is some(callsign) { :text(key_of(callsign)) } else { :null }
+    :latitude => decimal_value(entry.latitude)
+    :longitude => decimal_value(entry.longitude)
   }
+}
+
+fn decimal_value<D: Decimal>(number: D?) -> Value {
+  if number is some(known) { :decimal(Unbounded.of(known)) } else { :null }
 }
 
 // Under each name that a search may use, the record has the entry's value of that name. A text has
@@ -108,6 +119,15 @@ pub spec fn is_record_of(record: filters.Record, entry: Repeater) -> Bool {
     and has_text(record, "mode", entry.mode.name)
     and has_text(record, "status", entry.status.name)
     and has_text(record, "callsign", entry.callsign)
+    and has_decimal(record, "latitude", entry.latitude)
+    and has_decimal(record, "longitude", entry.longitude)
+}
+
+spec fn has_decimal<D: Decimal>(record: filters.Record, name: Str, value: D?) -> Bool {
+  match value {
+    some(number) => record.get(name) is some(:decimal(found)) and found == Unbounded.of(number)
+    none => record.get(name) is some(:null)
+  }
 }
 
 spec fn has_int(record: filters.Record, name: Str, value: Int) -> Bool {

@@ -54,6 +54,10 @@ pub const harbor: Str = """
 // The second of those, with more members, such as `"callsign":"W7ABC"`.
 pub fn harbor_with(members: Str) -> Text { harbor.replace("}", ",{members}}") }
 
+pub fn harbor_at(latitude: Str, longitude: Str) -> Text {
+  harbor_with("\"latitude\":{latitude},\"longitude\":{longitude}")
+}
+
 // The path that lists the entries that match.
 pub fn listing(filter: Str, sort: Str = "") -> Text {
   "/repeaters?filter={filter.percent_encode()}&sort={sort}"
@@ -62,6 +66,8 @@ pub fn listing(filter: Str, sort: Str = "") -> Text {
 pub fn entries_in(page: Reply) -> List<Repeater> {
   json.parse(page.body).at("items").decode<List<Repeater>>()
 }
+
+pub fn ids_in(page: Reply) -> List<Int> { entries_in(page).map(entry => entry.id.value) }
 
 // Sends a statement straight to the scene's database, as another program could.
 pub fn send_sql(statement: sql.Statement) {

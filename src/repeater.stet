@@ -4,6 +4,7 @@ import sql { Row }
 import server/row_ids { Id }
 import ./access { Repeaters }
 import ./band_plan { Frequency, Offset }
+import ./degrees { GivenLatitude, GivenLongitude, Latitude, Longitude }
 import ./line { Line }
 
 pub type Mode = fm | dmr | dstar | fusion | p25 | nxdn | m17 | atv | other
@@ -29,6 +30,8 @@ pub data Details is Json {
   mode: Mode,
   status: Status = :on_air,
   callsign: Callsign? = none,
+  latitude: GivenLatitude? = none,
+  longitude: GivenLongitude? = none,
 }
 
 // An entry as it's stored and shown. Each change keeps copies as JSON, so a new field needs a
@@ -46,6 +49,8 @@ pub data Repeater {
   mode: Mode,
   status: Status,
   callsign: Callsign? = none,
+  latitude: Latitude? = none,
+  longitude: Longitude? = none,
 }
 
 pub Repeater is Json {
@@ -66,5 +71,7 @@ pub fn Repeater.details(self) -> Details {
     mode: @mode,
     status: @status,
     callsign: @callsign,
+    latitude: @latitude.map(rounded => GivenLatitude { rounded }),
+    longitude: @longitude.map(rounded => GivenLongitude { rounded }),
   }
 }

@@ -1,6 +1,7 @@
 // What an alert's email says.
 import time
 import ./changes { Change }
+import ./degrees { Degrees }
 import ./fields { Field }
 import ./repeater { Repeater }
 
@@ -44,6 +45,8 @@ table label(field: Field) -> Str {
   :mode      => "Mode"
   :status    => "Status"
   :callsign  => "Callsign"
+  :latitude  => "Latitude"
+  :longitude => "Longitude"
 }
 
 fn shown(field: Field, entry: Repeater) -> Text {
@@ -60,7 +63,13 @@ fn shown(field: Field, entry: Repeater) -> Text {
     :mode => copy entry.mode.name
     :status => entry.status.name.replace("_", " ")
     :callsign => copy entry.callsign else "none"
+    :latitude => coordinate(entry.latitude)
+    :longitude => coordinate(entry.longitude)
   }
+}
+
+fn coordinate(degrees: Degrees?) -> Text {
+  if degrees is some(known) { known.text().without_trailing_zeros() } else { "none" }
 }
 
 // It has three places, as a radio shows, and more if they're needed to be exact.

@@ -45,6 +45,8 @@ test "the body has the whole entry, what changed, and the searches that matched"
     Mode: fm
     Status: off air (was on air)
     Callsign: none
+    Latitude: none
+    Longitude: none
 
     It matched these saved searches of yours, before or after the change:
     - Home
@@ -58,3 +60,5 @@ test "the body has the whole entry, what changed, and the searches that matched"
 expect megahertz(927_012_500) == "927.0125 MHz"
 expect megahertz(5_000_000) == "5.000 MHz"
 expect megahertz(1) == "0.000001 MHz"
+
+expect coordinate(-120) == "-120" and coordinate(0) == "0" and coordinate(-0.00001) == "-0.00001"
