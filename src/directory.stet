@@ -8,7 +8,9 @@ import server/verbs { Verbs }
 import ./access
 import ./approval { Approved, Refusal }
 import ./band_plan
+import ./distance { Listed, Measured }
 import ./edits
+import ./point { Near }
 import ./repeater { Details, Repeater }
 import ./search { SearchText }
 
@@ -22,9 +24,19 @@ pub fn add_routes(edit router: http.Router<Text>) {
 
 data Listing is http.Query { filter: SearchText? = none, sort: Text = "" }
 
-fn list(member: SignedIn<Text>, listing: Listing, paging: owned.Wanted<100>) -> Page<Repeater> {
-  search.parse_new(listing.filter else "true")
-    .query(access.repeaters(member), filters.parse_sort(listing.sort)).page<Repeater>(paging.page())
+// This is apart, since an empty `near` is refused, whereas an empty `filter` counts as left out.
+data Origin { near: Near? = none }
+Origin is http.Query { null_is_none = false }
+
+fn list(
+  member: SignedIn<Text>,
+  origin: Origin,
+  listing: Listing,
+  paging: owned.Wanted<100>,
+) -> Page<Listed> {
+  parsed = search.parse_new(listing.filter else "true", origin.near?.point())
+  query = parsed.query(access.repeaters(member), filters.parse_sort(listing.sort))
+  parsed.listed(query.page<Measured>(paging.page()))
 }
 
 fn show(member: SignedIn<Text>, id: Int) -> Repeater {

@@ -4,7 +4,7 @@ import decimal { Unbounded }
 import filters { Value }
 import sql { Row }
 import server/db_query
-import ./access { Repeaters }
+import ./distance { Measured }
 import ./repeater { Repeater }
 import ./spelling { key_of }
 
@@ -26,7 +26,7 @@ pub type Field =
 
 // An entry, and the key of each of its texts.
 pub data Keyed is Row {
-  entry: Repeater,
+  measured: Measured,
   band_key: Text?,
   tone_key: Text?,
   location_key: Text,
@@ -38,7 +38,7 @@ pub data Keyed is Row {
 
 // These are `spelling.key_of` in SQL. Under "C", `lower` only changes ASCII letters. The keys then
 // sort in the database's own order, which may put "île" before "north".
-pub fn keyed(entries: sql.Rows<Repeaters>) -> sql.Rows<Keyed> {
+pub fn keyed(entries: sql.Rows<Measured>) -> sql.Rows<Keyed> {
   """
     select *,
       lower(btrim(band) collate "C") collate "default" as band_key,
@@ -52,7 +52,14 @@ pub fn keyed(entries: sql.Rows<Repeaters>) -> sql.Rows<Keyed> {
     """
 }
 
-pub fn Field.column(self) -> db_query.FieldOf<Keyed> {
+// The distance isn't a Field, since it depends on the search as well as the entry.
+pub fn columns() -> List<db_query.FieldOf<Keyed>> {
+  from constants
+
+  Field.all.map(field => field.column()) + [db_query.column("distance_mi", :decimal)]
+}
+
+fn Field.column(self) -> db_query.FieldOf<Keyed> {
   from constants
 
   match self {

@@ -63,11 +63,20 @@ pub fn listing(filter: Str, sort: Str = "") -> Text {
   "/repeaters?filter={filter.percent_encode()}&sort={sort}"
 }
 
+pub fn listing_near(near: Str, filter: Str = "true", sort: Str = "") -> Text {
+  "{listing(filter, sort)}&near={near.percent_encode()}"
+}
+
 pub fn entries_in(page: Reply) -> List<Repeater> {
   json.parse(page.body).at("items").decode<List<Repeater>>()
 }
 
 pub fn ids_in(page: Reply) -> List<Int> { entries_in(page).map(entry => entry.id.value) }
+
+// Each is as its JSON has it, such as "6.9" or "null".
+pub fn distances_in(page: Reply) -> List<Text> {
+  List.filled_by(page.int_at("items.size"), at => page.json_at("items.{at}.distance_mi"))
+}
 
 // Sends a statement straight to the scene's database, as another program could.
 pub fn send_sql(statement: sql.Statement) {

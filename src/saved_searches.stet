@@ -49,7 +49,7 @@ fn save(member: SignedIn<Text>, edit tx: Tx, new: NewSearch) -> Created<SavedSea
   claim never uses Db.write except [Tx.insert, db_group.next_id]
 
   // Building the query also refuses a comparison that could never be decided, such as `split = 1`.
-  _ = search.parse_new(new.filter).query(access.repeaters(member))
+  _ = search.parse_new(new.filter, none).query(access.repeaters(member))
 
   if tx.one<Int>("select id from {access.own_account(member)} where email is not null") is none {
     fail error.conflict("Your account has no email address to alert.", code: "no_email")

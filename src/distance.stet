@@ -1,0 +1,46 @@
+// How far an entry is from a search's point.
+//
+// The database works that out, by one formula for lists and alerts alike. A second copy of it could
+// round the other way at the very edge of someone's range.
+import format { Flat }
+import json { Json }
+import sql { Row }
+import ./access { Repeaters }
+import ./point { Point }
+import ./repeater { Repeater }
+
+pub type Miles = Decimal(1)
+
+// What a filter or a sort calls it.
+pub const name: Literal = "distance_mi"
+
+// The haversine formula, from (near_latitude, near_longitude) to (latitude, longitude) on a sphere
+// of radius 3958.8 miles. `least` keeps a rounding error out of `asin`, and would skip a null.
+const formula: Sql = """
+  case when near_latitude is not null and latitude is not null then
+    round((2 * 3958.8 * asin(least(1, sqrt(
+      sind((latitude - near_latitude)::float8 / 2) ^ 2
+      + cosd(near_latitude::float8) * cosd(latitude::float8)
+        * sind((longitude - near_longitude)::float8 / 2) ^ 2))))::numeric, 1)
+  end
+  """
+
+// The distance is none if the entry has no position, or if there's no point.
+pub data Measured is Row { entry: Repeater, distance_mi: Miles? }
+
+pub fn to_entries(entries: sql.Rows<Repeaters>, origin: Point?) -> sql.Rows<Measured> {
+  at = origin else return "select *, null::numeric as distance_mi from {entries}"
+
+  // With `offset 0`, an entry is measured once, however often a filter names its distance.
+  """
+    select * from {entries}, lateral (
+      select {formula} as distance_mi
+      from (values ({at.latitude}::numeric, {at.longitude}::numeric, repeater.latitude, repeater.longitude))
+        ends (near_latitude, near_longitude, latitude, longitude)
+      offset 0) measured
+    """
+}
+
+// An entry in a list, which leaves out its distance if there's no point.
+pub data Listed { entry: Flat<Repeater>, distance_mi: Miles?? }
+pub Listed is Json
