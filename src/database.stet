@@ -121,5 +121,13 @@ pub Migrations is db.Schema {
       "validate_position_check",
       "alter table repeater validate constraint both_coordinates_or_neither",
     ).ignorable(),
+    // `near` is as it was typed, and the other two are the point that it means.
+    db.step(
+      "add_saved_search_point",
+      """
+        alter table saved_search add column near text,
+          add column near_latitude numeric(8, 6), add column near_longitude numeric(9, 6)
+        """,
+    ),
   ]
 }

@@ -5,8 +5,9 @@
 import format { Flat }
 import json { Json }
 import sql { Row }
-import ./access { Repeaters }
-import ./point { Point }
+import ./access { Repeaters, Searches }
+import ./changes { Change }
+import ./point { Point, StoredPoint }
 import ./repeater { Repeater }
 
 pub type Miles = Decimal(1)
@@ -38,6 +39,33 @@ pub fn to_entries(entries: sql.Rows<Repeaters>, origin: Point?) -> sql.Rows<Meas
       from (values ({at.latitude}::numeric, {at.longitude}::numeric, repeater.latitude, repeater.longitude))
         ends (near_latitude, near_longitude, latitude, longitude)
       offset 0) measured
+    """
+}
+
+// How far a change's entry is from one search's point. Each is none if the entry then had no
+// position or didn't exist, or if the search has no point.
+pub data Distances is Row { before_mi: Miles? = none, after_mi: Miles? = none }
+
+pub data MeasuredSearch is Row {
+  id: Int,
+  member_id: Int,
+  filter: Text,
+  origin: StoredPoint,
+  distances: Distances,
+}
+
+pub fn from_searches(searches: sql.Rows<Searches>, change: Change) -> sql.Rows<MeasuredSearch> {
+  """
+    select *, {to_entry(change.before?.value)} as before_mi, {to_entry(change.after.value)} as after_mi
+    from {searches}
+    """
+}
+
+fn to_entry(entry: Repeater?) -> sql.Fragment<Distances> {
+  """
+    (select {formula}
+      from (values (saved_search.near_latitude, saved_search.near_longitude, {entry?.latitude}::numeric, {entry?.longitude}::numeric))
+        ends (near_latitude, near_longitude, latitude, longitude))
     """
 }
 

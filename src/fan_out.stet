@@ -8,8 +8,9 @@ import server/db { Db, Tx }
 import server/jobs
 import server/jobs_sql { Queue }
 import ./access { Alerts }
-import ./changes
+import ./changes { Change }
 import ./delivery
+import ./distance { MeasuredSearch }
 import ./fields
 import ./matching { Watch }
 import ./search
@@ -58,7 +59,6 @@ pub fn run() {
   Batches {}.run(:exact, (_: Text, job: jobs.Job<Batch>) => find(job.value), save, options)
 }
 
-data StoredSearch is Row { id: Int, member_id: Int, filter: Text }
 data Found { members: Map<Int, List<Int>>, rest: Batch? }
 
 fn find(batch: Batch) -> Found {
@@ -71,8 +71,8 @@ fn find(batch: Batch) -> Found {
         and if before is some(record) and change.before is some(entry) {
           fields.is_record_of(record, entry.value)
         }
-        and any searches_for(last_search_id, after_member_id) returned stored {
-          last_search_id == change.last_search_id
+        and any searches_for(measured, after_member_id) returned stored {
+          measured == change
             and after_member_id == batch.after_member_id
             and any watches_of(given) returned parsed {
               given == stored and identical(parsed, watches)
@@ -90,7 +90,7 @@ fn find(batch: Batch) -> Found {
   }
 
   change = changes.get(batch.change_id)
-  stored = searches_for(change.last_search_id, batch.after_member_id)
+  stored = searches_for(change, batch.after_member_id)
   watches = watches_of(stored)
   before = change.before.map(entry => fields.record_of(entry.value))
   after = fields.record_of(change.after.value)
@@ -103,7 +103,7 @@ fn find(batch: Batch) -> Found {
 }
 
 // A full batch is followed by another, which begins just after its last member.
-fn rest_of(batch: Batch, stored: [StoredSearch]) -> Batch? {
+fn rest_of(batch: Batch, stored: [MeasuredSearch]) -> Batch? {
   claim (result is none) == (Set.of(stored.map(saved => saved.member_id)).size < members_per_batch)
   claim if result is some(rest) {
     rest.change_id == batch.change_id
@@ -116,10 +116,10 @@ fn rest_of(batch: Batch, stored: [StoredSearch]) -> Batch? {
   Batch { ..batch, after_member_id: try member_ids.max() }
 }
 
-fn searches_for(last_search_id: Int, after_member_id: Int) -> List<StoredSearch> {
-  searches = access.searches_for_job().where("id <= {last_search_id}")
-  db.all<StoredSearch>("""
-    select * from {searches}
+fn searches_for(change: Change, after_member_id: Int) -> List<MeasuredSearch> {
+  searches = access.searches_for_job().where("id <= {change.last_search_id}")
+  db.all<MeasuredSearch>("""
+    select * from {distance.from_searches(searches, change)}
     where member_id in (
       select distinct member_id from {searches}
       where member_id > {after_member_id} order by member_id limit {members_per_batch})
@@ -129,33 +129,40 @@ fn searches_for(last_search_id: Int, after_member_id: Int) -> List<StoredSearch>
 
 // Each search was checked when it was saved. If a later release refuses one, as it would after
 // dropping a field, that mustn't hold up everyone else's alerts.
-fn watches_of(stored: [StoredSearch]) -> List<Watch> {
+fn watches_of(stored: [MeasuredSearch]) -> List<Watch> {
   claim every watch in result {
     any saved in stored { is_watch_of(watch, saved) }
   }
 
   claim every saved in stored {
-    search.parse(saved.filter) failed _ or any watch in result { is_watch_of(watch, saved) }
+    search.parse(saved.filter, saved.origin.point()) failed _
+      or any watch in result { is_watch_of(watch, saved) }
   }
 
   var watches = List<Watch>()
   for saved in stored {
-    parsed = search.parse(saved.filter) catch _ {
+    parsed = search.parse(saved.filter, saved.origin.point()) catch _ {
       Log.line("saved search {saved.id} is no longer valid, and alerts nobody")
       continue
     }
 
-    watches.push(Watch { search_id: saved.id, member_id: saved.member_id, search: parsed })
+    watches.push(Watch {
+      search_id: saved.id,
+      member_id: saved.member_id,
+      search: parsed,
+      distances: saved.distances,
+    })
   }
 
   watches
 }
 
-spec fn is_watch_of(watch: Watch, saved: StoredSearch) -> Bool {
+spec fn is_watch_of(watch: Watch, saved: MeasuredSearch) -> Bool {
   watch.search_id == saved.id
     and watch.member_id == saved.member_id
-    and any search.parse(text) returned parsed {
-      text == saved.filter and identical(parsed, watch.search)
+    and watch.distances == saved.distances
+    and any search.parse(text, origin) returned parsed {
+      text == saved.filter and origin == saved.origin.point() and identical(parsed, watch.search)
     }
 }
 

@@ -4,7 +4,7 @@ import decimal { Unbounded }
 import filters { Value }
 import sql { Row }
 import server/db_query
-import ./distance { Measured }
+import ./distance { Measured, Miles }
 import ./repeater { Repeater }
 import ./spelling { key_of }
 
@@ -162,5 +162,16 @@ pub fn record_of(entry: Repeater) -> filters.Record {
     record[copy field.name] = field.value_in(entry)
   }
 
+  record
+}
+
+// The record as one search sees it, at that search's own distance.
+pub fn with_distance(take record: filters.Record, miles: Miles?) -> filters.Record {
+  claim has_decimal(result, "distance_mi", miles)
+  claim every name: Text {
+    if name != "distance_mi" { identical(result.get(name), (old record).get(name)) }
+  }
+
+  record[copy distance.name] = decimal_value(miles)
   record
 }

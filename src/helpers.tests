@@ -42,6 +42,13 @@ pub fn save_search(member: TestClient, filter: Str, name: Str = "My search") -> 
   member.post("/searches", json.object().put("name", name).put("filter", filter).finish())
 }
 
+pub fn save_near(member: TestClient, near: Str, filter: Str, name: Str = "Home") -> Reply {
+  member.post(
+    "/searches",
+    json.object().put("name", name).put("filter", filter).put("near", near).finish(),
+  )
+}
+
 // The bodies of two entries that fit the band plan.
 pub const mount_tom: Str = """
   \{"output_hz":146940000,"offset_hz":-600000,"tone":"88.5","location":"Mount Tom","county":"North","mode":"fm"}

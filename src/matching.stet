@@ -1,14 +1,29 @@
 // Decides whom a change concerns.
 import filters { Record }
+import ./distance { Distances, Miles }
+import ./fields
 import ./search { Search }
 
-// A saved search, parsed.
-pub data Watch { search_id: Int, member_id: Int, search: Search }
+// A saved search, parsed, and how far the changed entry is from its point.
+pub data Watch {
+  search_id: Int,
+  member_id: Int,
+  search: Search,
+  distances: Distances = Distances {},
+}
 
 // `before` is none for an entry that has just been added.
 spec fn matched(watch: Watch, before: Record?, after: Record) -> Bool {
-  watch.search.filter.matches(after) == true
-    or (before is some(earlier) and watch.search.filter.matches(earlier) == true)
+  passes(watch.search, after, watch.distances.after_mi)
+    or (before is some(earlier) and passes(watch.search, earlier, watch.distances.before_mi))
+}
+
+spec fn passes(wanted: Search, entry: Record, miles: Miles?) -> Bool {
+  if wanted.point is none {
+    wanted.filter.matches(entry) == true
+  } else {
+    wanted.filter.matches(fields.with_distance(entry, miles)) == true
+  }
 }
 
 // Returns the members to alert, each with the ids of their searches that matched. They're a Map's
@@ -40,7 +55,8 @@ pub fn members_to_alert(watches: [Watch], before: Record?, after: Record) -> Map
 
   var members = Map<Int, List<Int>>()
   for watch in watches {
-    if watch.search.matches(after) or (before is some(earlier) and watch.search.matches(earlier)) {
+    if watch.search.matches(after, watch.distances.after_mi)
+        or (before is some(earlier) and watch.search.matches(earlier, watch.distances.before_mi)) {
       members.get_or_insert(watch.member_id, []).push(watch.search_id)
     }
   }

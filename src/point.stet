@@ -5,6 +5,19 @@ import ./degrees { Degrees, Latitude, Longitude }
 
 pub data Point { latitude: Latitude, longitude: Longitude }
 
+// A saved search's point, if it has one. Its list and its alerts are both measured from this.
+pub data StoredPoint is sql.Row { near_latitude: Latitude?, near_longitude: Longitude? }
+
+pub fn StoredPoint.of(origin: Point?) -> StoredPoint {
+  claim result.point() == origin
+
+  StoredPoint { near_latitude: origin?.latitude, near_longitude: origin?.longitude }
+}
+
+pub fn StoredPoint.point(self) -> Point? {
+  Point { latitude: try @near_latitude, longitude: try @near_longitude }
+}
+
 // A point as a member typed it. It can go in a reply or a row, but not in the log or an error.
 pub type Near { text: Text }
   where read(text) is not none,

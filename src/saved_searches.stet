@@ -12,8 +12,9 @@ import server/row
 import server/row_ids { Id }
 import server/verbs { Verbs }
 import ./access { Searches }
+import ./distance { Listed, Measured }
 import ./line { Line }
-import ./repeater { Repeater }
+import ./point { Near, StoredPoint }
 import ./search { SearchText }
 
 pub fn add_routes(edit router: http.Router<Text>) {
@@ -26,30 +27,37 @@ pub fn add_routes(edit router: http.Router<Text>) {
 // Every change is tested against every search, so one member's are limited.
 const max_per_member = 100
 
-data SavedSearch is Json, Row { id: Id<Searches>, name: Text, filter: Text }
+data SavedSearch is Row { id: Id<Searches>, name: Text, filter: Text, near: Near? }
+SavedSearch is Json { writes_null = true }
+
+data StoredSearch is Row { saved: SavedSearch, origin: StoredPoint }
 
 fn list(member: SignedIn<Text>, paging: owned.Wanted<100>) -> Page<SavedSearch> {
   db.page<SavedSearch>(access.own_searches(member), "id", paging.page())
 }
 
-data NewSearch is Json { name: Line, filter: SearchText }
+data NewSearch is Json { name: Line, filter: SearchText, near: Near? = none }
 
 fn save(member: SignedIn<Text>, edit tx: Tx, new: NewSearch) -> Created<SavedSearch> {
-  claim if succeeds { search.parse(new.filter) returned _ }
+  claim if succeeds { search.parse(new.filter, _) returned _ }
 
   // What's stored is the text that was checked, and nothing else is written.
-  claim before Tx.insert<Searches, OneOwner, SavedSearch>(_, _, stored) {
-    stored.filter == new.filter
-      and stored.name == new.name
-      and search.parse(stored.filter) returned _
-      and search.parse_new(stored.filter) returned _
+  claim before Tx.insert<Searches, OneOwner, StoredSearch>(_, _, stored) {
+    stored.saved.filter == new.filter
+      and stored.saved.name == new.name
+      and stored.saved.near == new.near
+      and stored.origin.point() == new.near?.point()
+      and search.parse(stored.saved.filter, stored.origin.point()) returned _
+      and search.parse_new(stored.saved.filter, stored.origin.point()) returned _
   }
 
-  claim if succeeds { Tx.insert<Searches, OneOwner, SavedSearch> called }
+  claim if succeeds { Tx.insert<Searches, OneOwner, StoredSearch> called }
   claim never uses Db.write except [Tx.insert, db_group.next_id]
 
+  origin = new.near?.point()
+
   // Building the query also refuses a comparison that could never be decided, such as `split = 1`.
-  _ = search.parse_new(new.filter, none).query(access.repeaters(member))
+  _ = search.parse_new(new.filter, origin).query(access.repeaters(member))
 
   if tx.one<Int>("select id from {access.own_account(member)} where email is not null") is none {
     fail error.conflict("Your account has no email address to alert.", code: "no_email")
@@ -61,8 +69,8 @@ fn save(member: SignedIn<Text>, edit tx: Tx, new: NewSearch) -> Created<SavedSea
   }
 
   id = Id<Searches>(db_group.next_id(edit tx, "saved_search (id)"))
-  saved = SavedSearch { id, name: new.name, filter: new.filter }
-  tx.insert(searches, saved)
+  saved = SavedSearch { id, name: new.name, filter: new.filter, near: new.near }
+  tx.insert(searches, StoredSearch { saved, origin: StoredPoint.of(origin) })
   Created(saved)
 }
 
@@ -78,11 +86,9 @@ fn run(
   id: Int,
   order: Order,
   paging: owned.Wanted<100>,
-) -> Page<Repeater> {
-  saved = error.found(tx.find<SavedSearch>(access.own_searches(member), id))
-  search.parse(saved.filter)
-    .query(access.repeaters(member), filters.parse_sort(order.sort)).page_in<Repeater>(
-      edit tx,
-      paging.page(),
-    )
+) -> Page<Listed> {
+  stored = error.found(tx.find<StoredSearch>(access.own_searches(member), id))
+  parsed = search.parse(stored.saved.filter, stored.origin.point())
+  query = parsed.query(access.repeaters(member), filters.parse_sort(order.sort))
+  parsed.listed(query.page_in<Measured>(edit tx, paging.page()))
 }

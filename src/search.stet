@@ -6,7 +6,7 @@ import sql
 import server/db { Page }
 import server/db_query
 import ./access { Repeaters }
-import ./distance { Listed, Measured }
+import ./distance { Listed, Measured, Miles }
 import ./fields { Field }
 import ./impossible
 import ./point { Point }
@@ -89,7 +89,11 @@ fn unknown_field(name: Str) -> error.Error {
   error.with_field(error.bad_request(reason, code: "unknown_field"), name)
 }
 
-pub fn Search.matches(self, entry: Record) -> Bool { @filter.matches(entry) == true }
+// `miles` is how far the entry is from this search's point.
+pub fn Search.matches(self, entry: Record, miles: Miles? = none) -> Bool {
+  if @point is none { return @filter.matches(entry) == true }
+  @filter.matches(fields.with_distance(entry, miles)) == true
+}
 
 // Fails with 400 if the search compares values of different kinds, or is too large to run.
 pub fn Search.query(self, rows: sql.Rows<Repeaters>, sort: [filters.Sort] = []) -> db_query.Query {

@@ -1,0 +1,84 @@
+// Saved searches that have a point, and their alerts.
+import server/scenarios { Checkpoint, TestClient, checkpoint, wait }
+import ./helpers {
+  add_member, distances_in, harbor, harbor_at, ids_in, save_near, save_search, with_server,
+}
+
+with scenarios
+
+test "a saved search shows its point as it was typed, and always runs from it" {
+  with_server(() => {
+    ann = add_member("ann")
+    expect save_near(ann, "cn85", "true").text_at("near") == "cn85"
+    _ = save_near(ann, " 46.00000001 ,-123", "distance_mi != null")
+    _ = ann.post("/searches", `{"name":"All","filter":"true","near":null}`)
+    expect ann.get("/searches").json_at("items")
+      == `[{"id":1,"name":"Home","filter":"true","near":"cn85"},`
+        + `{"id":2,"name":"Home","filter":"distance_mi != null","near":" 46.00000001 ,-123"},`
+        + `{"id":3,"name":"All","filter":"true","near":null}]`
+
+    for body in [harbor, harbor_at("45.6", "-123")] { _ = ann.post("/repeaters", body) }
+    expect distances_in(ann.get("/searches/1/repeaters?sort=distance_mi")) == ["6.9", "null"]
+    expect distances_in(ann.get("/searches/2/repeaters?near=FN31")) == ["27.6"]
+    expect ann.get("/searches/3/repeaters?near=FN31").body == ann.get("/repeaters").body
+  })
+}
+
+test "a search gets 400 for a bad point, or for naming a distance with no point" {
+  with_server(() => {
+    ann = add_member("ann")
+    var replies = ["CN8", "SN85", "CN85yy", "91,0", "45.5", "NaN,0", "", "1,1\0"]
+      .map(near => save_near(ann, near, "distance_mi < 30"))
+      .map(reply => (reply.status(), reply.text_at("field")))
+    for near in ["45.5", "[45.5,-123]", `{"text":"CN85"}`] {
+      reply = ann.post("/searches", "\{\"name\":\"Home\",\"filter\":\"true\",\"near\":{near}}")
+      replies.push((reply.status(), reply.text_at("field")))
+    }
+
+    for refusal in replies { expect refusal == (400, "near") }
+
+    pointless = save_search(ann, "distance_mi < 30")
+    expect pointless.status() == 400 and pointless.text_at("field") == "distance_mi"
+    expect save_near(ann, "CN85", `distance_mi contains "1"`).status() == 400
+    expect ann.get("/searches").int_at("items.size") == 0
+
+    sorted = ann.get("/searches/{save_search(ann, "true").int_at("id")}/repeaters?sort=distance_mi")
+    expect sorted.status() == 400 and sorted.text_at("field") == "distance_mi"
+  })
+}
+
+// Makes an edit, and returns the number of emails that it leads to.
+fn emails_for(member: TestClient, id: Int, patch: Str) -> Int {
+  since = checkpoint()
+  expect member.patch("/repeaters/{id}", patch).status() == 200
+  wait(3s)
+  since.outgoing_calls("MAIL").size
+}
+
+test "I hear when a repeater is added in my range, moves in or out, or gains or loses its position" {
+  with_server(() => {
+    (ann, bob, since) = (add_member("ann"), add_member("bob"), checkpoint())
+    _ = save_near(ann, "CN85", `distance_mi <= 30 and band = "70cm"`)
+    for body in [
+      harbor_at("45.6", "-123").replace(`"Harbor Light"`, `"Bald Hill","callsign":"W7ABC"`),
+      harbor_at("45.9346", "-123").replace("Harbor Light", "B"),
+      harbor_at("45.9352", "-123"),
+      copy harbor,
+    ] {
+      _ = bob.post("/repeaters", body)
+      wait(3s)
+    }
+
+    expect since.outgoing_calls("MAIL").map(email => email.header("subject"))
+      == ["Repeater added: W7ABC 442.100 MHz at Bald Hill", "Repeater added: 442.100 MHz at B"]
+    found = ann.get("/searches/1/repeaters")
+    expect ids_in(found) == [1, 2] and distances_in(found) == ["6.9", "30.0"]
+    expect distances_in(ann.get("/repeaters?near=CN85")) == ["6.9", "30.0", "30.1", "null"]
+
+    expect emails_for(bob, 1, `{"latitude":46.5}`) == 1
+    expect emails_for(bob, 1, `{"latitude":47}`) == 0
+    expect emails_for(bob, 4, `{"latitude":45.5,"longitude":-122.5}`) == 1
+    expect emails_for(bob, 2, `{"latitude":null,"longitude":null}`) == 1
+    expect emails_for(bob, 3, `{"latitude":45.9346}`) == 1
+  })
+}
