@@ -1,7 +1,7 @@
 // The background job that emails an alert, at most once, and the retry of those that failed.
 // progress.stet says how.
 import codec
-import json { Json }
+import json { AsText, Json }
 import settings
 import smtp
 import sql { Everyone, Row }
@@ -13,8 +13,9 @@ import server/jobs_sql { Queue }
 import server/mail
 import ./access { Alerts }
 import ./changes { Change }
+import ./distance
 import ./progress { Delivery, Progress, Step }
-import ./wording
+import ./wording { Matched }
 
 const give_up_after = 7 * 24h
 
@@ -76,14 +77,18 @@ fn alert_at(key: AlertKey) -> sql.Writable<Alerts, sql.Everyone> {
   access.alerts_for_job().where("member_id = {key.member_id} and change_id = {key.change_id}")
 }
 
-data Waiting is Row { email: Text, search_names: List<Text> }
+data Waiting is Row { email: Text, searches: AsText<List<Matched>> }
 
-fn find_waiting(edit tx: Tx, key: AlertKey) -> Waiting? {
+// `change` is the alert's own, so the distances are the same however the entry has moved since.
+fn find_waiting(edit tx: Tx, key: AlertKey, change: Change) -> Waiting? {
   tx.one<Waiting>("""
-    select account.email, array(
-      select saved_search.name from {access.searches_for_job()}
-      where saved_search.member_id = alert.member_id and saved_search.id = any(alert.search_ids)
-      order by saved_search.id) as search_names
+    select account.email, to_jsonb(array(
+      select jsonb_build_object('name', matched.name, 'distances',
+        case when matched.near_latitude is not null then
+          jsonb_build_object('before_mi', matched.before_mi, 'after_mi', matched.after_mi) end)
+      from (select * from {distance.from_searches(access.searches_for_job(), change)}) matched
+      where matched.member_id = alert.member_id and matched.id = any(alert.search_ids)
+      order by matched.id)) as searches
     from {alert_at(key)} join {access.accounts_for_job()} on account.id = alert.member_id
     where alert.delivery = 'waiting' and account.email is not null
     """)
@@ -95,7 +100,7 @@ spec fn is_email_for(email: smtp.Mail, waiting: Waiting, change: Change) -> Bool
     and email.cc.is_empty()
     and email.bcc.is_empty()
     and wording.subject(change) returned email.subject
-    and wording.body(change, waiting.search_names) returned email.text
+    and wording.body(change, waiting.searches.value) returned email.text
 }
 
 // One try. It returns the step that's left to be saved, if any.
@@ -103,9 +108,9 @@ fn send(mailer: Mailer, key: AlertKey, mark: Text) -> Step? {
   // It offers one email, to this alert's member alone, about this change and their own searches.
   claim mail.try_send_smtp_if.calls.size <= 1
   claim before mail.try_send_smtp_if(_, _, email, _, _, _) {
-    any find_waiting(_, asked) returned found {
+    any find_waiting(_, asked, measured) returned found {
       asked == key and found is some(waiting) and any changes.get(id) returned change {
-        id == key.change_id and is_email_for(email, waiting, change)
+        id == key.change_id and measured == change and is_email_for(email, waiting, change)
       }
     }
   }
@@ -131,7 +136,7 @@ fn send(mailer: Mailer, key: AlertKey, mark: Text) -> Step? {
   }
 
   claim if succeeds and result is some(:end(:canceled, _)) {
-    any find_waiting returned found { found is some(waiting) and waiting.search_names.is_empty() }
+    any find_waiting returned found { found is some(waiting) and waiting.searches.value.is_empty() }
   }
 
   // It only gives up on an address that's unusable, on a refusal, or after a week.
@@ -144,27 +149,28 @@ fn send(mailer: Mailer, key: AlertKey, mark: Text) -> Step? {
         })
   }
 
-  waiting = try db.snapshot(tx => find_waiting(edit tx, key))
-  if waiting.search_names.is_empty() { return :end(:canceled, mark: none) }
-
   change = changes.get(key.change_id)
+  waiting = try db.snapshot(tx => find_waiting(edit tx, key, change))
+  if waiting.searches.value.is_empty() { return :end(:canceled, mark: none) }
+
   address = smtp.Address.parse_international(waiting.email) else return :end(:failed, mark: none)
   email = smtp.Mail {
     sender: smtp.Mailbox { name: "Repeater directory", address: mailer.sender },
     to: [smtp.Mailbox { name: "", address }],
     subject: wording.subject(change),
-    text: wording.body(change, waiting.search_names),
+    text: wording.body(change, waiting.searches.value),
   }
 
   var may_have_marked = false
   verdict = mail.try_send_smtp_if(mailer.relay, "", email, smtp_time_limits, confirm: () => {
     // The relay only gets the last line once this try's mark has been committed.
     claim if succeeds and result {
-      db.transaction<Bool> returned true and mark_if_current(_, key, waiting, mark) returned true
+      db.transaction<Bool> returned true
+        and mark_if_current(_, key, change, waiting, mark) returned true
     }
 
     may_have_marked = true
-    db.transaction(tx => mark_if_current(edit tx, key, waiting, mark))
+    db.transaction(tx => mark_if_current(edit tx, key, change, waiting, mark))
   })
 
   if verdict is :give_up(e, _) | :outcome_unknown(e) | :retry(e) | :busy(e) {
@@ -187,12 +193,19 @@ fn send(mailer: Mailer, key: AlertKey, mark: Text) -> Step? {
 
 // The relay may have taken a while to get this far. If the member's address or searches have
 // changed since the email was worded, it's dropped, and a later try words another.
-fn mark_if_current(edit tx: Tx, key: AlertKey, worded_from: Waiting, mark: Text) -> Bool {
+fn mark_if_current(
+  edit tx: Tx,
+  key: AlertKey,
+  change: Change,
+  worded_from: Waiting,
+  mark: Text,
+) -> Bool {
   claim if succeeds and result {
-    find_waiting(_, key) returned some(worded_from) and take_step(_, key, :mark(mark)) returned true
+    find_waiting(_, key, change) returned some(worded_from)
+      and take_step(_, key, :mark(mark)) returned true
   }
 
-  find_waiting(edit tx, key) == worded_from and take_step(edit tx, key, :mark(mark))
+  find_waiting(edit tx, key, change) == worded_from and take_step(edit tx, key, :mark(mark))
 }
 
 fn save(owner: Text, edit tx: Tx, key: AlertKey, left: Step?) {

@@ -44,11 +44,12 @@ pub fn to_entries(entries: sql.Rows<Repeaters>, origin: Point?) -> sql.Rows<Meas
 
 // How far a change's entry is from one search's point. Each is none if the entry then had no
 // position or didn't exist, or if the search has no point.
-pub data Distances is Row { before_mi: Miles? = none, after_mi: Miles? = none }
+pub data Distances is Json, Row { before_mi: Miles? = none, after_mi: Miles? = none }
 
 pub data MeasuredSearch is Row {
   id: Int,
   member_id: Int,
+  name: Text,
   filter: Text,
   origin: StoredPoint,
   distances: Distances,

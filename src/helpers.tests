@@ -3,7 +3,7 @@
 import json
 import sql
 import server/db { Schema }
-import server/scenarios { Reply, TestClient, as_user, mail_relay_address }
+import server/scenarios { Checkpoint, Reply, TestClient, as_user, mail_relay_address }
 import server/test_db
 import ./database
 import ./main
@@ -83,6 +83,12 @@ pub fn ids_in(page: Reply) -> List<Int> { entries_in(page).map(entry => entry.id
 // Each is as its JSON has it, such as "6.9" or "null".
 pub fn distances_in(page: Reply) -> List<Text> {
   List.filled_by(page.int_at("items.size"), at => page.json_at("items.{at}.distance_mi"))
+}
+
+// For each email to the member, the lines that list their searches.
+pub fn search_lines(since: Checkpoint, member: Str) -> List<Text> {
+  since.outgoing_calls("MAIL {member}@example.com")
+    .map(email => email.body.lines().filter(line => line.starts_with("- ")).join("\n"))
 }
 
 // Sends a statement straight to the scene's database, as another program could.

@@ -1,7 +1,8 @@
 // Saved searches that have a point, and their alerts.
-import server/scenarios { Checkpoint, TestClient, checkpoint, wait }
+import server/scenarios { TestClient, becomes_true, checkpoint, set_peer, wait }
 import ./helpers {
-  add_member, distances_in, harbor, harbor_at, ids_in, save_near, save_search, with_server,
+  add_member, distances_in, harbor, harbor_at, ids_in, save_near, save_search, search_lines,
+  with_server,
 }
 
 with scenarios
@@ -47,12 +48,12 @@ test "a search gets 400 for a bad point, or for naming a distance with no point"
   })
 }
 
-// Makes an edit, and returns the number of emails that it leads to.
-fn emails_for(member: TestClient, id: Int, patch: Str) -> Int {
+// Makes an edit, and returns the lines about searches in each email that it leads to.
+fn emails_for(member: TestClient, id: Int, patch: Str) -> List<Text> {
   since = checkpoint()
   expect member.patch("/repeaters/{id}", patch).status() == 200
   wait(3s)
-  since.outgoing_calls("MAIL").size
+  search_lines(since, "ann")
 }
 
 test "I hear when a repeater is added in my range, moves in or out, or gains or loses its position" {
@@ -71,14 +72,48 @@ test "I hear when a repeater is added in my range, moves in or out, or gains or 
 
     expect since.outgoing_calls("MAIL").map(email => email.header("subject"))
       == ["Repeater added: W7ABC 442.100 MHz at Bald Hill", "Repeater added: 442.100 MHz at B"]
+    expect search_lines(since, "ann") == ["- Home (6.9 mi)", "- Home (30.0 mi)"]
     found = ann.get("/searches/1/repeaters")
     expect ids_in(found) == [1, 2] and distances_in(found) == ["6.9", "30.0"]
     expect distances_in(ann.get("/repeaters?near=CN85")) == ["6.9", "30.0", "30.1", "null"]
 
-    expect emails_for(bob, 1, `{"latitude":46.5}`) == 1
-    expect emails_for(bob, 1, `{"latitude":47}`) == 0
-    expect emails_for(bob, 4, `{"latitude":45.5,"longitude":-122.5}`) == 1
-    expect emails_for(bob, 2, `{"latitude":null,"longitude":null}`) == 1
-    expect emails_for(bob, 3, `{"latitude":45.9346}`) == 1
+    expect emails_for(bob, 1, `{"latitude":46.5}`) == ["- Home (69.1 mi, was 6.9 mi)"]
+    expect emails_for(bob, 1, `{"latitude":47}`) == []
+    expect emails_for(bob, 4, `{"latitude":45.5,"longitude":-122.5}`)
+      == ["- Home (24.2 mi, was unknown)"]
+    expect emails_for(bob, 2, `{"latitude":null,"longitude":null}`)
+      == ["- Home (unknown, was 30.0 mi)"]
+    expect emails_for(bob, 3, `{"latitude":45.9346}`) == ["- Home (30.0 mi, was 30.1 mi)"]
+    expect emails_for(bob, 3, `{"latitude":45.9345}`) == ["- Home (30.0 mi)"]
+  })
+}
+
+test "I get one email, with the distance from each of my own points that matched" {
+  with_server(() => {
+    (ann, bob, since) = (add_member("ann"), add_member("bob"), checkpoint())
+    _ = save_near(ann, "CN85", "distance_mi <= 30")
+    _ = save_near(ann, "46,-123", "distance_mi <= 30", name: "Cabin")
+    _ = save_near(ann, "FN31", "distance_mi <= 30", name: "Family")
+    for member in [ann, bob] { _ = save_search(member, "true", name: "All") }
+    _ = bob.post("/repeaters", harbor_at("45.6", "-123"))
+    wait(3s)
+    expect search_lines(since, "ann") == ["- Home (6.9 mi)\n- Cabin (27.6 mi)\n- All"]
+    expect search_lines(since, "bob") == ["- All"]
+  })
+}
+
+test "a late email has the distances of its own change, though the entry has moved again" {
+  with_server(() => {
+    (ann, since) = (add_member("ann"), checkpoint())
+    _ = save_near(ann, "CN85", "true")
+    set_peer("smtp", :down)
+    _ = ann.post("/repeaters", harbor)
+    for latitude in ["45.6", "46.5"] { _ = ann.patch("/repeaters/1", harbor_at(latitude, "-123")) }
+    wait(3s)
+
+    set_peer("smtp", :ok)
+    expect becomes_true(15m, () => search_lines(since, "ann").size == 3)
+    expect search_lines(since, "ann").sorted()
+      == ["- Home (6.9 mi, was unknown)", "- Home (69.1 mi, was 6.9 mi)", "- Home (unknown)"]
   })
 }

@@ -1,7 +1,9 @@
 // What an alert's email says.
+import json { Json }
 import time
 import ./changes { Change }
 import ./degrees { Degrees }
+import ./distance { Distances, Miles }
 import ./fields { Field }
 import ./repeater { Repeater }
 
@@ -11,7 +13,10 @@ pub fn subject(change: Change) -> Text {
   "Repeater {event(change)}: {callsign}{megahertz(entry.output_hz)} at {entry.location}"
 }
 
-pub fn body(change: Change, search_names: [Text]) -> Text {
+// A search that matched, and has no `distances` if it has no point.
+pub data Matched is Json { name: Text, distances: Distances? = none }
+
+pub fn body(change: Change, searches: [Matched]) -> Text {
   var text = "A repeater was {event(change)} on {time.format_http(change.made_at)}.\n\n"
   for field in Field.all {
     now = shown(field, change.after.value)
@@ -22,8 +27,23 @@ pub fn body(change: Change, search_names: [Text]) -> Text {
   }
 
   text.add("\nIt matched these saved searches of yours, before or after the change:\n")
-  for name in search_names { text.add("- {name}\n") }
+  for search in searches {
+    text.add("- {search.name}")
+    if search.distances is some(distances) { text.add(" ({how_far(change, distances)})") }
+    text.add("\n")
+  }
+
   text + "\nTo stop these emails, delete those searches.\n"
+}
+
+fn how_far(change: Change, distances: Distances) -> Text {
+  now = miles(distances.after_mi)
+  if change.before is none or distances.before_mi == distances.after_mi { return now }
+  "{now}, was {miles(distances.before_mi)}"
+}
+
+fn miles(number: Miles?) -> Text {
+  if number is some(known) { "{known} mi" } else { "unknown" }
 }
 
 fn event(change: Change) -> Str {

@@ -30,31 +30,42 @@ test "the subject has the callsign from after the change, if there is one" {
 
 test "the body has the whole entry, what changed, and the searches that matched" {
   after = on_air.replace(`"88.5"`, "null").replace("on_air", "off_air")
-  expect body(change_of(on_air, after), ["Home", "2m FM"]) == """
-    A repeater was taken off the air on Fri, 15 Jan 2027 08:00:00 GMT.
+  expect body(change_of(on_air, after), [Matched { name: "Home" }, Matched { name: "2m FM" }])
+    == """
+      A repeater was taken off the air on Fri, 15 Jan 2027 08:00:00 GMT.
 
-    Entry: 7
-    Band: 2m
-    Output: 146.940 MHz
-    Input: 146.340 MHz
-    Offset: -0.600 MHz
-    Split: no
-    Tone: none (was 88.5)
-    Location: Mount Tom
-    County: North
-    Mode: fm
-    Status: off air (was on air)
-    Callsign: none
-    Latitude: none
-    Longitude: none
+      Entry: 7
+      Band: 2m
+      Output: 146.940 MHz
+      Input: 146.340 MHz
+      Offset: -0.600 MHz
+      Split: no
+      Tone: none (was 88.5)
+      Location: Mount Tom
+      County: North
+      Mode: fm
+      Status: off air (was on air)
+      Callsign: none
+      Latitude: none
+      Longitude: none
 
-    It matched these saved searches of yours, before or after the change:
-    - Home
-    - 2m FM
+      It matched these saved searches of yours, before or after the change:
+      - Home
+      - 2m FM
 
-    To stop these emails, delete those searches.
+      To stop these emails, delete those searches.
 
-    """
+      """
+}
+
+test "a distance has the one before it only if an edit altered it" {
+  (added, edited) = (change_of(none, on_air), change_of(on_air, on_air.replace("88.5", "100.0")))
+  expect how_far(added, Distances { after_mi: 0 }) == "0.0 mi"
+  expect how_far(added, Distances {}) == "unknown"
+  expect how_far(edited, Distances {}) == "unknown"
+  expect how_far(edited, Distances { before_mi: 30, after_mi: 30 }) == "30.0 mi"
+  expect how_far(edited, Distances { before_mi: 6.9, after_mi: 12436.9 })
+    == "12436.9 mi, was 6.9 mi"
 }
 
 expect megahertz(927_012_500) == "927.0125 MHz"
