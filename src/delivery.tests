@@ -4,7 +4,8 @@ import server/scenarios {
 }
 import server/test_db
 import ./helpers {
-  add_member, admin, harbor, mount_tom, save_search, send_sql, with_relay, with_server,
+  add_member, admin, harbor, harbor_at, mount_tom, save_near, save_search, send_sql, with_relay,
+  with_server,
 }
 
 with scenarios
@@ -435,5 +436,20 @@ test "each way of not sending an email is logged, without the member's address" 
     lines = since.log_lines().filter(line => line.contains("member 2 about change 1"))
     for words in logged { expect lines.any(line => line.contains(words)) }
     expect not since.was_logged("ann@example.com")
+  })
+}
+
+test "a relay that quotes the email as it refuses it doesn't get a distance into the log" {
+  code = each("451", "554")
+  with_relay("127.0.0.1:2525", is_local: true, () => {
+    (ann, since) = (add_member("ann"), checkpoint())
+    _ = save_near(ann, "CN85", "true")
+    _ = ann.post("/repeaters", harbor_at("-45.5", "57"))
+    accept_recipient()
+    expect read_email().contains("- Home (12436.9 mi)")
+    say(["{code} 12436.9 mi looks like spam: - Home (12436.9 mi)"])
+    close("relay")
+    wait(30s)
+    expect since.was_logged(code) and not since.was_logged("12436.9")
   })
 }

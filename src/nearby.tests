@@ -1,4 +1,6 @@
 // Saved searches that have a point, and their alerts.
+import decimal
+import math { pi }
 import server/scenarios { TestClient, becomes_true, checkpoint, set_peer, wait }
 import ./helpers {
   add_member, distances_in, harbor, harbor_at, ids_in, save_near, save_search, search_lines,
@@ -115,5 +117,43 @@ test "a late email has the distances of its own change, though the entry has mov
     expect becomes_true(15m, () => search_lines(since, "ann").size == 3)
     expect search_lines(since, "ann").sorted()
       == ["- Home (6.9 mi, was unknown)", "- Home (69.1 mi, was 6.9 mi)", "- Home (unknown)"]
+  })
+}
+
+// ## The very edge of a range
+
+type Tenths = Int where 0 <= it < 5_000
+
+// It saves a search for each distance around the half, and moves an entry across that half by the
+// smallest steps that there are. Along a meridian, a mile is a fixed angle.
+test "at the very edge of my range, my list and my alerts agree" (tenths: Tenths) {
+  set_time_limit(5m)
+  with_server(() => {
+    ann = add_member("ann")
+    (inside, outside) = (decimal.text(tenths, 1), decimal.text(tenths + 1, 1))
+    filters = ["distance_mi <= {inside}", "distance_mi = {outside}"]
+    for at, filter in filters { _ = save_near(ann, "45.5,-123", filter, name: "{at + 1}") }
+
+    half = (45.5 + (F64(tenths) + 0.5) / 10.0 / 3958.8 * 180.0 / pi) * 1_000_000.0
+    middle = half.round().to_int() else panic("that's a latitude")
+    var seen = Set<Text>()
+    for millionths in [middle - 15, middle - 1, middle, middle + 1, middle + 15] {
+      since = checkpoint()
+      body = harbor_at(decimal.text(millionths, 6), "-123")
+      id = ann.post("/repeaters", body).int_at("id")
+      wait(1s)
+
+      var listed = List<Text>()
+      for search_id in [1, 2] {
+        page = ann.get("/searches/{search_id}/repeaters")
+        at = ids_in(page).find(id) else continue
+        listed.push("- {search_id} ({distances_in(page)[at]} mi)")
+      }
+
+      expect listed.size == 1 and search_lines(since, "ann") == listed
+      seen.extend(listed)
+    }
+
+    expect seen.keys() == ["- 1 ({inside} mi)", "- 2 ({outside} mi)"]
   })
 }

@@ -1,8 +1,11 @@
 // Each of these runs twice, with and without one of Ann's secrets. Bo and a stranger then try every
 // route, and have to be sent the same bytes both times.
-import server/scenarios { anonymous, wait }
+import server/scenarios { anonymous, checkpoint, set_peer, wait }
 import server/two_worlds
-import ./helpers { add_member, admin, harbor, mount_tom, save_search, with_server }
+import ./helpers {
+  add_member, admin, harbor, harbor_at, listing_near, mount_tom, save_near, save_search,
+  with_server,
+}
 
 with scenarios
 
@@ -41,6 +44,62 @@ test "nobody else can tell that a member has a search, except by the id of their
     for body in [mount_tom, harbor] { _ = bo.post("/repeaters", body) }
     wait(5s)
     worlds.also_get(other_reads)
+  })
+}
+
+test "nobody else can tell where a member's point is" {
+  set_time_limit(5m)
+  two_worlds.run(with_server, worlds => {
+    (ann, bo) = (add_member("ann"), add_member("bo"))
+    _ = worlds.secretly_either(
+      owner: ann,
+      outsiders: [bo, anonymous()],
+      () => save_near(ann, "CN85", "distance_mi <= 30"),
+      () => save_near(ann, "41.7, -72.7", "distance_mi <= 30"),
+    )
+
+    _ = save_near(bo, "46,-123", "true")
+    _ = bo.post("/repeaters", harbor_at("45.6", "-123"))
+    wait(5s)
+    worlds.also_get(other_reads)
+  })
+}
+
+// Those don't look at emails or the log.
+test "a point only goes to the database, and a distance from it only in its own member's email" {
+  with_server(() => {
+    (ann, bo, since) = (add_member("ann"), add_member("bo"), checkpoint())
+    for near in ["cn85Qx", "41.714775, -72.72726"] {
+      for filter in ["true", "distance_mi <", "distance_mi = true", "power = 1"] {
+        _ = save_near(ann, near, filter)
+        _ = ann.get(listing_near(near, filter, sort: "distance_mi"))
+      }
+
+      expect save_near(ann, "{near}x", "true").status() == 400
+      expect ann.get(listing_near("{near}x")).status() == 400
+    }
+
+    _ = save_near(bo, "0,0", "true")
+    set_peer("smtp", :status(550))
+    _ = bo.post("/repeaters", harbor_at("10", "20"))
+    wait(3s)
+    set_peer("smtp", :ok)
+    expect admin().post("/alerts/retry", "").int_at("retried") == 2
+    wait(3s)
+
+    distances = [1, 2].map(id => ann.get("/searches/{id}/repeaters").json_at("items.0.distance_mi"))
+    set_peer("sql", :down)
+    expect ann.get(listing_near("cn85Qx")).status() == 503
+    expect save_near(ann, "41.714775, -72.72726", "true").status() == 503
+    wait(5s)
+
+    for text in ["cn85Qx", "CN85QX", "45.979167", "122.625", "41.714775", "72.72726"] {
+      expect (text, since.places_reached(text).filter(place => place != :peer("sql"))) == (text, [])
+    }
+
+    for text in distances {
+      expect since.places_reached(text) == [:mail("ann@example.com")]
+    }
   })
 }
 
