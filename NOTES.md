@@ -57,6 +57,7 @@ The rest:
   spaces around it, and a locator may have none.
 - A `near` in the query of `GET /searches/:id/repeaters` is ignored.
 - An email about a new entry has no "was" in its distances. `GET /alerts` shows no distances.
+- With `SMTP=log`, an email is printed without its distances, because of rule 11.
 - The only space that searches and sorts ignore is the ordinary one, U+0020. Sorts otherwise follow
   the database's collation.
 - A search hears only of changes made after it was saved. It can't be edited, only deleted.

@@ -25,7 +25,11 @@ const wait_after_deferral = 5m
 // These are SMTP's own. A try's default is 20 s for an answer, which a slow relay would never meet.
 const smtp_time_limits = mail.Options {}
 
-pub type Mailer { relay: mail.Relay, sender: smtp.Address }
+pub type Mailer {
+  relay: mail.Relay,
+  sender: smtp.Address,
+  is_log: Bool,  // Emails are then printed to the log, which a distance mustn't reach.
+}
 
 pub fn Mailer.from_settings() -> Mailer {
   sender = settings.parsed("MAIL_FROM", smtp.Address.parse, "an email address")
@@ -33,7 +37,7 @@ pub fn Mailer.from_settings() -> Mailer {
   is_local = settings.bool("SMTP_LOCAL") else false  // Only a relay on this machine may skip TLS.
   var relay = if is_local { mail.relay_plain("SMTP") } else { mail.relay("SMTP") }
   if settings.has("SMTP_LOGIN") { relay = relay.with_login_from_env("SMTP_LOGIN") }
-  Mailer { relay, sender }
+  Mailer { relay, sender, is_log: settings.text("SMTP") == "log" }
 }
 
 data AlertKey { member_id: Int, change_id: Int }
@@ -94,13 +98,13 @@ fn find_waiting(edit tx: Tx, key: AlertKey, change: Change) -> Waiting? {
     """)
 }
 
-spec fn is_email_for(email: smtp.Mail, waiting: Waiting, change: Change) -> Bool {
+spec fn is_email_for(email: smtp.Mail, waiting: Waiting, change: Change, is_log: Bool) -> Bool {
   email.to is [only]
     and smtp.Address.parse_international(waiting.email) == only.address
     and email.cc.is_empty()
     and email.bcc.is_empty()
     and wording.subject(change) returned email.subject
-    and wording.body(change, waiting.searches.value) returned email.text
+    and wording.body(change, waiting.searches.value, is_log) returned email.text
 }
 
 // One try. It returns the step that's left to be saved, if any.
@@ -110,7 +114,9 @@ fn send(mailer: Mailer, key: AlertKey, mark: Text) -> Step? {
   claim before mail.try_send_smtp_if(_, _, email, _, _, _) {
     any find_waiting(_, asked, measured) returned found {
       asked == key and found is some(waiting) and any changes.get(id) returned change {
-        id == key.change_id and measured == change and is_email_for(email, waiting, change)
+        id == key.change_id
+          and measured == change
+          and is_email_for(email, waiting, change, mailer.is_log)
       }
     }
   }
@@ -158,7 +164,7 @@ fn send(mailer: Mailer, key: AlertKey, mark: Text) -> Step? {
     sender: smtp.Mailbox { name: "Repeater directory", address: mailer.sender },
     to: [smtp.Mailbox { name: "", address }],
     subject: wording.subject(change),
-    text: wording.body(change, waiting.searches.value),
+    text: wording.body(change, waiting.searches.value, hides_distances: mailer.is_log),
   }
 
   var may_have_marked = false

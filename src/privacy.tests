@@ -3,7 +3,7 @@
 import server/scenarios { anonymous, checkpoint, set_peer, wait }
 import server/two_worlds
 import ./helpers {
-  add_member, admin, harbor, harbor_at, listing_near, mount_tom, save_near, save_search,
+  add_member, admin, harbor, harbor_at, listing_near, mount_tom, save_near, save_search, with_relay,
   with_server,
 }
 
@@ -100,6 +100,16 @@ test "a point only goes to the database, and a distance from it only in its own 
     for text in distances {
       expect since.places_reached(text) == [:mail("ann@example.com")]
     }
+  })
+}
+
+test "an email that's printed to the log, and isn't sent, has no distances" {
+  with_relay("log", is_local: each(false, true), () => {
+    (ann, since) = (add_member("ann"), checkpoint())
+    _ = save_near(ann, "CN85", "distance_mi > 30")
+    _ = ann.post("/repeaters", harbor_at("-45.5", "57"))
+    wait(3s)
+    expect since.was_logged("- Home") and not since.was_logged("12436.9")
   })
 }
 

@@ -16,7 +16,7 @@ pub fn subject(change: Change) -> Text {
 // A search that matched, and has no `distances` if it has no point.
 pub data Matched is Json { name: Text, distances: Distances? = none }
 
-pub fn body(change: Change, searches: [Matched]) -> Text {
+pub fn body(change: Change, searches: [Matched], hides_distances: Bool = false) -> Text {
   var text = "A repeater was {event(change)} on {time.format_http(change.made_at)}.\n\n"
   for field in Field.all {
     now = shown(field, change.after.value)
@@ -29,7 +29,10 @@ pub fn body(change: Change, searches: [Matched]) -> Text {
   text.add("\nIt matched these saved searches of yours, before or after the change:\n")
   for search in searches {
     text.add("- {search.name}")
-    if search.distances is some(distances) { text.add(" ({how_far(change, distances)})") }
+    if not hides_distances and search.distances is some(distances) {
+      text.add(" ({how_far(change, distances)})")
+    }
+
     text.add("\n")
   }
 

@@ -206,7 +206,7 @@ def the_largest_batch_is_alerted():
     def fill(number):
         token = add_member(f"big{number}@example.com")
         for _ in range(100):
-            saved = call(token, "POST", "/searches", {"name": longest, "filter": text}, 201)
+            saved = call(token, "POST", "/searches", {"name": longest, "filter": text, "near": "CN85"}, 201)
         call(token, "POST", "/searches", {"name": "One more", "filter": "true"}, 409)
         return token, saved["id"]
 
@@ -215,12 +215,15 @@ def the_largest_batch_is_alerted():
 
     began = time.monotonic()
     details = random_details(random.Random(1), longest) | {"tone": longest, "county": longest}
+    details |= {"callsign": "VE7ABC-10/mm", "latitude": -45.5, "longitude": 57}
     added = call(token, "POST", "/repeaters", details, 201)
     wait_until("the largest batch", lambda: len(inbox) >= 26)
     print(f"the largest batch took {time.monotonic() - began:.1f} s")
     assert len(inbox) == len(dict(inbox)) == 26
     assert all(body.count(longest) == 103 for _, body in inbox)
-    assert call(token, "GET", f"/searches/{search_id}/repeaters")["items"] == [added]
+    assert all(body.count(" (12436.9 mi)") == 100 for _, body in inbox)
+    listed = added | {"distance_mi": 12436.9}
+    assert call(token, "GET", f"/searches/{search_id}/repeaters")["items"] == [listed]
     assert len(call(token, "GET", "/searches?limit=100")["items"]) == 100
 
 
