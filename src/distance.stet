@@ -36,7 +36,8 @@ pub fn to_entries(entries: sql.Rows<Repeaters>, origin: Point?) -> sql.Rows<Meas
   """
     select * from {entries}, lateral (
       select {formula} as distance_mi
-      from (values ({at.latitude}::numeric, {at.longitude}::numeric, repeater.latitude, repeater.longitude))
+      from (values (
+        {at.latitude}::numeric, {at.longitude}::numeric, repeater.latitude, repeater.longitude))
         ends (near_latitude, near_longitude, latitude, longitude)
       offset 0) measured
     """
@@ -57,7 +58,9 @@ pub data MeasuredSearch is Row {
 
 pub fn from_searches(searches: sql.Rows<Searches>, change: Change) -> sql.Rows<MeasuredSearch> {
   """
-    select *, {to_entry(change.before?.value)} as before_mi, {to_entry(change.after.value)} as after_mi
+    select *,
+      {to_entry(change.before?.value)} as before_mi,
+      {to_entry(change.after.value)} as after_mi
     from {searches}
     """
 }
@@ -65,7 +68,8 @@ pub fn from_searches(searches: sql.Rows<Searches>, change: Change) -> sql.Rows<M
 fn to_entry(entry: Repeater?) -> sql.Fragment<Distances> {
   """
     (select {formula}
-      from (values (saved_search.near_latitude, saved_search.near_longitude, {entry?.latitude}::numeric, {entry?.longitude}::numeric))
+      from (values (saved_search.near_latitude, saved_search.near_longitude,
+        {entry?.latitude}::numeric, {entry?.longitude}::numeric))
         ends (near_latitude, near_longitude, latitude, longitude))
     """
 }
