@@ -1,11 +1,12 @@
 # Notes
 
 ## Open questions
-- **Is an empty `near`, as in `GET /repeaters?near=`, no point or a bad one?** It's taken to be bad,
-  and gets 400, though an empty `filter` or `sort` counts as left out. A JSON null is no point.
-- **Does rule 11 bind staff?** No route shows them a member's point or distances. But they can still
-  make a token for any member, or change where that member's emails go, and are taken to be trusted
-  with that as they are under rule 7.
+- **What if I edit a search while an earlier change's alert is still on its way?** The edit is taken
+  to apply only to later changes, since rules 3 and 5 could otherwise break. The earlier change is
+  judged, and its email's distances are measured, by the filter and point that the search had then.
+  The email has the search's new name.
+- **May a point that I've replaced or removed stay in the database?** Those alerts need it, so it's
+  kept until I delete the search. No route shows it.
 
 ## What must always hold
 1. An entry's input frequency is its output frequency plus its offset.
@@ -17,8 +18,8 @@
 5. If a saved change matches one of my searches, I'm alerted, even if the server restarts or the
    mail relay is down for a while. Rule 4 comes first where the two conflict.
 6. A search that names a field the directory lacks, or has one of README.md's impossible values, is
-   refused when I save it.
-7. No other member can see or delete my searches, or see my alerts or my address.
+   refused when I save it. An edit may keep an impossible value, if it leaves out the filter.
+7. No other member can see, edit or delete my searches, or see my alerts or my address.
 8. A search matches the same entries whether I run it or it's tested for an alert.
 9. Every entry and search that an earlier release stored can still be read.
 10. No write leaves an entry's output or input below 28,000,000 Hz, even for a split.
@@ -26,6 +27,9 @@
 12. An entry has the same distance in my list as in my alerts, so it matches both or neither, even at
     the very edge of my range.
 13. A stored entry has both coordinates or neither.
+14. Only I can edit my search. Not even staff can.
+15. A refused edit leaves my search exactly as it was.
+16. If two edits of different fields of my search are accepted at the same moment, both take effect.
 
 ## Other rules
 The owner has settled these:
@@ -37,8 +41,10 @@ The owner has settled these:
   accounts may share an address, and each gets its own email.
 - There's no rate limit, so one member can slow the others down.
 - Search ids may have gaps, which show how many searches the others save.
-- Staff are trusted with addresses and tokens, so rule 7 doesn't bind them. Removing one of them
-  doesn't end the tokens that they made for other accounts.
+- Staff are trusted with addresses, points and tokens, so rules 7 and 11 don't bind them. Removing one
+  of them doesn't end the tokens that they made for other accounts.
+- An empty `near`, as in `GET /repeaters?near=`, gets 400, though an empty `filter` or `sort` there
+  counts as left out.
 - A change whose alerts are still being worked out during an upgrade is judged by the new release.
   One that has been judged is never judged again.
 
@@ -60,17 +66,22 @@ The rest:
 - With `SMTP=log`, an email is printed without its distances, because of rule 11.
 - The only space that searches and sorts ignore is the ordinary one, U+0020. Sorts otherwise follow
   the database's collation.
-- A search hears only of changes made after it was saved. It can't be edited, only deleted.
+- A search hears only of changes made after it was saved.
+- An edit that would leave a search naming `distance_mi` with no point gets 400, because of rule 6.
+- A `filter` that an edit gives is checked even if it's the one that the search already has.
+- An edit of a search that isn't mine gets 404 even if its body is bad.
 - A member may have 100 searches, of up to 2,000 characters each.
 - A search that compares different kinds of value, as `tone = 88.5` does, is refused.
 - Very slow searches, such as hundreds of `like` tests on long text, delay other members' alerts by up
   to a few seconds for each member who has them, on each change. They don't stop them.
-- A stored search that a later release can't read is logged, and alerts nobody.
+- A stored search that a later release can't read is logged, and alerts nobody. It can be renamed or
+  given another filter, but not just moved.
 - The admin's account can't be removed or given a token, and needs an address before it can save a
   search. Any other account's new token ends its last one.
 - Removing a member deletes their searches and alerts. Otherwise alerts are kept for good.
 - An email goes to the address that the member has when it's sent, and names only searches that they
-  still have. If either changes during a try, the email waits five minutes for another.
+  still have, by their latest names. If any of that changes during a try, the email waits five minutes
+  for another.
 - Emails may arrive out of order, so each has the time of its change, to the second.
 - The relay has five minutes for each answer and ten for its last, as SMTP allows, and a try has 15
   minutes to reach that one. So a relay that hangs can hold up other emails for as long.
