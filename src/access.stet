@@ -77,7 +77,6 @@ pub type Searches {}
 Searches is tables.OfMember {
   name = "saved_search"
   member_column = "member_id"
-  fixed = ["filter", "near", "near_latitude", "near_longitude"]
 }
 
 pub Searches is row_ids.Table {

@@ -34,6 +34,10 @@ test "each route keeps members apart" {
     :shared("/repeaters/*"),
     :shared_table("repeater"),
     :shared_table("repeater_change"),
+    // The test takes these for ids, since one that it makes up is malformed and gets 400. But two
+    // members may have the same point or filter, and refusing one would give the other's away.
+    :shared_input("POST PATCH /searches/*", "near"),
+    :shared_input("PATCH /searches/:id", "filter"),
     // These show entries and their changes, whose ids are the shared directory's. alerts.tests and
     // saved_searches.tests check that they show nothing of another member's.
     :shared_reply("GET /alerts"),

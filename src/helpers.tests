@@ -49,6 +49,10 @@ pub fn save_near(member: TestClient, near: Str, filter: Str, name: Str = "Home")
   )
 }
 
+pub fn edit_search(member: TestClient, body: Str, id: Int = 1) -> Reply {
+  member.patch("/searches/{id}", body)
+}
+
 // The bodies of two entries that fit the band plan.
 pub const mount_tom: Str = """
   \{"output_hz":146940000,"offset_hz":-600000,"tone":"88.5","location":"Mount Tom","county":"North","mode":"fm"}

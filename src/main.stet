@@ -33,11 +33,22 @@ claim never uses changes.record except [edits.insert, edits.overwrite]
 claim never uses fan_out.start except [edits.insert, edits.overwrite]
 
 // No other route stores a search, so none can skip the check of its fields.
-claim never uses access.editable_own_searches except [saved_searches.save, saved_searches.delete]
+claim never uses access.editable_own_searches except [
+  saved_searches.save,
+  saved_searches.overwrite,
+  saved_searches.delete,
+]
+
+claim never uses saved_searches.overwrite except [saved_searches.update]
 claim never uses OfMember.writable except [access.editable_own_searches]
 
 // Only a search that's already saved skips the check for impossible values.
-claim never uses search.parse except [search.parse_new, saved_searches.run, fan_out.watches_of]
+claim never uses search.parse except [
+  search.parse_new,
+  saved_searches.edited,
+  saved_searches.run,
+  fan_out.watches_of,
+]
 
 // Only a try of the email job sends mail. Only that and a retry by staff move an alert on.
 claim never uses mail.try_send_smtp_if except [delivery.send]

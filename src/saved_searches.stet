@@ -1,5 +1,4 @@
-// The routes for a member's saved searches. A saved search never changes, so to alter one, a member
-// saves another and deletes the first.
+// The routes for a member's saved searches.
 import error
 import filters
 import json { Json }
@@ -20,6 +19,7 @@ import ./search { SearchText }
 pub fn add_routes(edit router: http.Router<Text>) {
   router.read("GET /searches", list)
   router.change("POST /searches", save)
+  router.change("PATCH /searches/:id", update)
   router.change("DELETE /searches/:id", delete)
   router.query("GET /searches/:id/repeaters", run)
 }
@@ -72,6 +72,56 @@ fn save(member: SignedIn<Text>, edit tx: Tx, new: NewSearch) -> Created<SavedSea
   saved = SavedSearch { id, name: new.name, filter: new.filter, near: new.near }
   tx.insert(searches, StoredSearch { saved, origin: StoredPoint.of(origin) })
   Created(saved)
+}
+
+// A field that's left out is none. Only `near` may be null, which is `some(none)`.
+data Edit { name: Line? = none, filter: SearchText? = none, near: Near?? = none }
+Edit is Json { null_is_none = false }
+
+fn SavedSearch.after(self, given: Edit) -> SavedSearch {
+  SavedSearch {
+    id: @id,
+    name: given.name else @name,
+    filter: given.filter else @filter,
+    near: given.near else @near,
+  }
+}
+
+fn update(member: SignedIn<Text>, edit tx: Tx, id: Int, body: http.Later<Edit>) -> SavedSearch {
+  before = error.found(tx.find<StoredSearch>(access.own_searches(member), id))
+  after = edited(member, before, body.read())
+  overwrite(edit tx, member, before, after)
+  after.saved
+}
+
+// Fails with 400 if the edit is refused.
+fn edited(member: SignedIn<Text>, before: StoredSearch, given: Edit) -> StoredSearch {
+  saved = before.saved.after(given)
+  origin = if given.near is some(near) { near?.point() } else { before.origin.point() }
+  if given.filter is not none {
+    _ = search.parse_new(saved.filter, origin).query(access.repeaters(member))
+  } else if origin != before.origin.point() {
+    // The filter that's kept may have an impossible value, but not a distance without a point.
+    _ = search.parse(saved.filter, origin)
+  }
+
+  StoredSearch { saved, origin: StoredPoint.of(origin) }
+}
+
+// `tx.save` refuses a Confidential column, so `near` is left out of this, and written by itself.
+data WithoutNear is Row { id: Id<Searches>, name: Text, filter: Text, origin: StoredPoint }
+
+fn StoredSearch.without_near(self) -> WithoutNear {
+  WithoutNear { id: @saved.id, name: @saved.name, filter: @saved.filter, origin: @origin }
+}
+
+// `before` is the search as this transaction read it.
+fn overwrite(edit tx: Tx, member: SignedIn<Text>, before: StoredSearch, after: StoredSearch) {
+  searches = access.editable_own_searches(member)
+  tx.save(searches, before.without_near(), after.without_near())
+  if after.saved.near != before.saved.near {
+    tx.must_change("update {searches} set near = {after.saved.near} where id = {before.saved.id}")
+  }
 }
 
 fn delete(member: SignedIn<Text>, edit tx: Tx, id: Int) {
