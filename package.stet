@@ -10,5 +10,6 @@ limits src/main.stet
   only src/access may use server/tables
   only src/edits may use src/access.editable_repeaters
   only src/fan_out, src/delivery may use src/access.searches_for_job, src/access.alerts_for_job
+  only src/fan_out, src/delivery may use src/access.past_searches_for_job
   only src/delivery may use src/access.accounts_for_job, server/mail
   nobody may use db.unchecked

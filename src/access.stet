@@ -98,6 +98,19 @@ pub fn last_search_id(edit tx: Tx) -> Int {
   row.required(tx.one<Int>("select coalesce(max(id), 0) from {searches_for_job()}"))
 }
 
+pub type PastSearches {}
+
+PastSearches is tables.OfMember {
+  name = "past_search"
+  member_column = "member_id"
+  fixed = ["search_id", "last_change_id", "filter", "near_latitude", "near_longitude"]
+}
+
+// main.stet lets only an edit of a search call this.
+pub fn editable_own_past_searches(member: SignedIn<Text>) -> sql.Writable<PastSearches> {
+  PastSearches.writable(member.owner())
+}
+
 // These are as public as the directory itself.
 pub type Changes {}
 
@@ -128,5 +141,9 @@ pub fn alerts_for_staff(staff: Staff<Text>) -> sql.Writable<Alerts, sql.Everyone
 pub fn accounts_for_job() -> sql.Rows<Accounts> { Accounts.whole().shared().read_only() }
 
 pub fn searches_for_job() -> sql.Rows<Searches> { Searches.whole().shared().read_only() }
+
+pub fn past_searches_for_job() -> sql.Rows<PastSearches> {
+  PastSearches.whole().shared().read_only()
+}
 
 pub fn alerts_for_job() -> sql.Writable<Alerts, sql.Everyone> { Alerts.whole().shared() }

@@ -48,5 +48,10 @@ pub fn record(edit tx: Tx, before: Repeater?, after: Repeater) -> Int {
   change.id
 }
 
+// It's 0 if there has been no change.
+pub fn last_id(edit tx: Tx) -> Int {
+  row.required(tx.one<Int>("select coalesce(max(id), 0) from {access.changes()}"))
+}
+
 // Changes are never deleted, so any id that `record` returned is there.
 pub fn get(id: Int) -> Change { row.required(db.find<Change>(access.changes(), id)) }

@@ -129,5 +129,23 @@ pub Migrations is db.Schema {
           add column near_latitude numeric(8, 6), add column near_longitude numeric(9, 6)
         """,
     ),
+    // A key that has the member in it keeps a row from referring to someone else's search.
+    db.step(
+      "create_past_search",
+      """
+        alter table saved_search add constraint search_of_member unique (member_id, id);
+        drop index saved_search_by_member;
+        create table past_search (
+          member_id bigint not null,
+          search_id bigint not null,
+          last_change_id bigint not null,
+          filter text not null,
+          near_latitude numeric(8, 6),
+          near_longitude numeric(9, 6),
+          primary key (member_id, search_id, last_change_id),
+          foreign key (member_id, search_id) references saved_search (member_id, id)
+            on delete cascade)
+        """,
+    ),
   ]
 }

@@ -83,14 +83,17 @@ fn alert_at(key: AlertKey) -> sql.Writable<Alerts, sql.Everyone> {
 
 data Waiting is Row { email: Text, searches: AsText<List<Matched>> }
 
-// `change` is the alert's own, so the distances are the same however the entry has moved since.
+// `change` is the alert's own, so the distances are the same however the entry or a search has
+// moved since.
 fn find_waiting(edit tx: Tx, key: AlertKey, change: Change) -> Waiting? {
+  searches =
+    distance.from_searches(access.searches_for_job(), access.past_searches_for_job(), change)
   tx.one<Waiting>("""
     select account.email, to_jsonb(array(
       select jsonb_build_object('name', matched.name, 'distances',
         case when matched.near_latitude is not null then
           jsonb_build_object('before_mi', matched.before_mi, 'after_mi', matched.after_mi) end)
-      from (select * from {distance.from_searches(access.searches_for_job(), change)}) matched
+      from (select * from {searches}) matched
       where matched.member_id = alert.member_id and matched.id = any(alert.search_ids)
       order by matched.id)) as searches
     from {alert_at(key)} join {access.accounts_for_job()} on account.id = alert.member_id

@@ -5,8 +5,9 @@
 import format { Flat }
 import json { Json }
 import sql { Row }
-import ./access { Repeaters, Searches }
+import ./access { PastSearches, Repeaters, Searches }
 import ./changes { Change }
+import ./past_searches
 import ./point { Point, StoredPoint }
 import ./repeater { Repeater }
 
@@ -56,12 +57,17 @@ pub data MeasuredSearch is Row {
   distances: Distances,
 }
 
-pub fn from_searches(searches: sql.Rows<Searches>, change: Change) -> sql.Rows<MeasuredSearch> {
+// Each search has the filter and the point that it had when the change was made.
+pub fn from_searches(
+  searches: sql.Rows<Searches>,
+  past: sql.Rows<PastSearches>,
+  change: Change,
+) -> sql.Rows<MeasuredSearch> {
   """
     select *,
       {to_entry(change.before?.value)} as before_mi,
       {to_entry(change.after.value)} as after_mi
-    from {searches}
+    from (select * from {past_searches.as_of(searches, past, change.id)}) saved_search
     """
 }
 

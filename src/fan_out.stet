@@ -118,13 +118,17 @@ fn rest_of(batch: Batch, stored: [MeasuredSearch]) -> Batch? {
 
 fn searches_for(change: Change, after_member_id: Int) -> List<MeasuredSearch> {
   searches = access.searches_for_job().where("id <= {change.last_search_id}")
-  db.all<MeasuredSearch>("""
-    select * from {distance.from_searches(searches, change)}
+  measured = distance.from_searches(searches, access.past_searches_for_job(), change)
+
+  // An edit that began before the change may still be under way. Only a transaction conflicts with
+  // it, so that it's run again, and keeps what's judged here for the email.
+  db.transaction(tx => tx.all<MeasuredSearch>("""
+    select * from {measured}
     where member_id in (
       select distinct member_id from {searches}
       where member_id > {after_member_id} order by member_id limit {members_per_batch})
     order by id
-    """)
+    """))
 }
 
 // Each search was checked when it was saved. If a later release refuses one, as it would after

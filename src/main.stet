@@ -20,6 +20,7 @@ import ./delivery { Mailer }
 import ./directory
 import ./edits
 import ./fan_out
+import ./past_searches
 import ./saved_searches
 import ./search
 
@@ -40,7 +41,13 @@ claim never uses access.editable_own_searches except [
 ]
 
 claim never uses saved_searches.overwrite except [saved_searches.update]
-claim never uses OfMember.writable except [access.editable_own_searches]
+claim never uses access.editable_own_past_searches except [past_searches.keep]
+claim never uses past_searches.keep except [saved_searches.overwrite]
+
+claim never uses OfMember.writable except [
+  access.editable_own_searches,
+  access.editable_own_past_searches,
+]
 
 // Only a search that's already saved skips the check for impossible values.
 claim never uses search.parse except [
@@ -63,13 +70,15 @@ claim never uses OfMember.whole except [
   access.alerts_for_staff,
   access.Searches.column,
   access.searches_for_job,
+  access.past_searches_for_job,
   access.alerts_for_job,
   access.accounts_for_job,
 ]
 
-// No request reaches the last three, except to note the last search's id on a change.
+// No request reaches the last four, except to note the last search's id on a change.
 claim never uses access.last_search_id except [changes.record]
 claim never uses access.searches_for_job except [fan_out.run, delivery.run, access.last_search_id]
+claim never uses access.past_searches_for_job except [fan_out.run, delivery.run]
 claim never uses access.alerts_for_job except [fan_out.run, delivery.run]
 claim never uses access.accounts_for_job except [delivery.run]
 

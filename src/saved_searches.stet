@@ -13,6 +13,7 @@ import server/verbs { Verbs }
 import ./access { Searches }
 import ./distance { Listed, Measured }
 import ./line { Line }
+import ./past_searches
 import ./point { Near, StoredPoint }
 import ./search { SearchText }
 
@@ -117,6 +118,10 @@ fn StoredSearch.without_near(self) -> WithoutNear {
 
 // `before` is the search as this transaction read it.
 fn overwrite(edit tx: Tx, member: SignedIn<Text>, before: StoredSearch, after: StoredSearch) {
+  if after.saved.filter != before.saved.filter or after.origin != before.origin {
+    past_searches.keep(edit tx, member, before.saved.id, before.saved.filter, before.origin)
+  }
+
   searches = access.editable_own_searches(member)
   tx.save(searches, before.without_near(), after.without_near())
   if after.saved.near != before.saved.near {

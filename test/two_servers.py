@@ -1,5 +1,6 @@
 #!/usr/bin/env python3
 """Runs two copies of the built server on one database, beside a small SMTP relay."""
+import contextlib
 import email
 import email.policy
 import json
@@ -197,6 +198,48 @@ def refused_emails_arrive_once():
     assert sorted(got) == sorted((address, place) for address in tokens for place in locations)
 
 
+PSQL = ["psql", "-qAt", os.environ["DATABASE_URL"]]
+
+
+@contextlib.contextmanager
+def holding(lock):
+    """Another session has that lock until the block ends."""
+    with subprocess.Popen(PSQL, stdin=subprocess.PIPE, stdout=subprocess.PIPE, text=True) as psql:
+        print(f"begin; {lock}; select 'held';", file=psql.stdin, flush=True)
+        assert psql.stdout.readline() == "held\n"
+        yield
+
+
+def is_awaited(table):
+    query = f"""select 1 from pg_locks join pg_database on oid = database
+        where datname = current_database() and relation = '{table}'::regclass and not granted"""
+    return subprocess.check_output(PSQL + ["-c", query]) != b""
+
+
+def an_overtaken_edit_leaves_the_distance_alone():
+    """A change is made and judged while an edit is under way, and only emailed after that edit."""
+    inbox.clear()
+    token = add_member("mover@example.com")
+    search = {"name": "Home", "filter": "distance_mi <= 30", "near": "CN85"}
+    path = f"/searches/{call(token, 'POST', '/searches', search, 201)['id']}"
+    details = random_details(random.Random(1), "Hill") | {"latitude": 45.6, "longitude": -123}
+
+    # A change reads the latest search, and so would conflict with an edit of that one anyway.
+    call(token, "POST", "/searches", {"name": "Latest", "filter": "false"}, 201)
+
+    with ThreadPoolExecutor(1) as pool, holding("lock alert in share mode"):
+        with holding("lock past_search in share mode"):
+            edit = pool.submit(call, token, "PATCH", path, {"near": "CN84"})
+            wait_until("the edit to begin", lambda: is_awaited("past_search"))
+            call(token, "POST", "/repeaters", details, 201)
+            wait_until("the change to be judged", lambda: is_awaited("alert"))
+        assert edit.result()["near"] == "CN84"
+
+    wait_until("the email", lambda: inbox)
+    assert "- Home (6.9 mi)" in inbox[0][1], inbox
+    call(token, "DELETE", path, status=204)
+
+
 def the_largest_batch_is_alerted():
     """A whole batch of members have all the searches they may, each as long as it may be."""
     inbox.clear()
@@ -267,6 +310,7 @@ def main():
         wait_until("the servers", lambda: all(map(is_up, PORTS)))
         emails_match_a_plain_model()
         refused_emails_arrive_once()
+        an_overtaken_edit_leaves_the_distance_alone()
         the_largest_batch_is_alerted()
         the_slowest_searches_are_alerted()
     finally:

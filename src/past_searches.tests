@@ -1,0 +1,131 @@
+// A search that's edited between a change and its alert.
+import json
+import tasks
+import server/scenarios { TestClient, becomes_true, checkpoint, kill, move_clock, set_peer, wait }
+import server/test_db
+import ./helpers {
+  add_member, admin, edit_search, harbor_at, save_near, search_lines, send_sql, with_server,
+}
+
+with scenarios
+
+// These are 6.9 miles from the centers of CN85 and CN84.
+fn add_north(member: TestClient) { _ = member.post("/repeaters", harbor_at("45.6", "-123")) }
+fn add_south(member: TestClient) { _ = member.post("/repeaters", harbor_at("44.6", "-123")) }
+
+// No change is judged until `f` has returned, since the job can't read it.
+fn with_alerts_held(f: fn()) {
+  send_sql("alter table repeater_change alter column made_at set default 'infinity'")
+  f()
+  expect test_db.rows("select 1 from alert").is_empty()
+  send_sql("update repeater_change set made_at = now()")
+}
+
+fn finish_jobs() {
+  expect becomes_true(5m, () => {
+    move_clock(5m)
+    wait(2s)
+    test_db.rows("select id from st_jobs").is_empty()
+  })
+}
+
+fn changes_heard(member: TestClient) -> List<Int> {
+  json.parse(member.get("/alerts").body).at("items").items().map(item => item.at("change_id").int())
+}
+
+test "each change is judged by my search as it was then, however late that is" {
+  set_time_limit(2m)
+  is_restarted = each(false, true)
+  with_server(() => {
+    (ann, since) = (add_member("ann"), checkpoint())
+    _ = save_near(ann, "CN85", "distance_mi <= 30")
+    with_alerts_held(() => {
+      add_north(ann)
+      add_south(ann)
+      for body in [`{"filter":"false"}`, `{"filter":"distance_mi <= 30","near":"CN84"}`] {
+        expect edit_search(ann, body).status() == 200
+      }
+
+      add_north(ann)
+      add_south(ann)
+      _ = edit_search(ann, `{"filter":"distance_mi > 30"}`)
+      add_north(ann)
+      add_south(ann)
+      _ = edit_search(ann, `{"filter":"latitude < 45","near":null}`)
+      add_north(ann)
+      add_south(ann)
+      _ = edit_search(ann, `{"filter":"false","near":"FN31"}`)
+      add_south(ann)
+      if is_restarted {
+        kill()
+        scenarios.start([])
+      }
+    })
+
+    finish_jobs()
+    expect changes_heard(ann) == [8, 5, 4, 1]
+    expect search_lines(since, "ann").sorted()
+      == ["- Home", "- Home (6.9 mi)", "- Home (6.9 mi)", "- Home (76.0 mi)"]
+  })
+}
+
+test "a late or retried email has my search's new name, and the distance at which it matched" {
+  is_retried = each(false, true)
+  body = each(`{"name":"Moved","near":"CN84"}`, `{"name":"Moved","filter":"false","near":null}`)
+  with_server(() => {
+    (ann, since) = (add_member("ann"), checkpoint())
+    _ = save_near(ann, "CN85", "distance_mi <= 30")
+    set_peer("smtp", if is_retried { :status(550) } else { :down })
+    add_north(ann)
+    wait(3s)
+
+    expect edit_search(ann, body).status() == 200
+    set_peer("smtp", :ok)
+    expect admin().post("/alerts/retry", "").int_at("retried") == if is_retried { 1 } else { 0 }
+    finish_jobs()
+    expect search_lines(since, "ann") == ["- Moved (6.9 mi)"]
+  })
+}
+
+test "a change at the same moment as an edit goes wholly by the old search or the new one" {
+  with_server(() => {
+    (ann, bo, since) = (add_member("ann"), add_member("bo"), checkpoint())
+    _ = save_near(ann, "CN85", "distance_mi <= 30")
+    simulate(only: [], () => {
+      _ = tasks.map_index(2, i => if i == 0 {
+        add_north(bo)
+      } else {
+        expect edit_search(ann, `{"filter":"distance_mi > 30","near":"CN84"}`).status() == 200
+      })
+
+      wait(3s)
+    })
+
+    // The old filter with the new point wouldn't match, nor would the new with the old.
+    expect search_lines(since, "ann") is ["- Home (6.9 mi)"] | ["- Home (76.0 mi)"]
+  })
+}
+
+test "a past point is only kept for an edit that replaces it, and goes with its search or member" {
+  with_server(() => {
+    (ann, bo) = (add_member("ann"), add_member("bo"))
+    for member in [ann, bo] { _ = save_near(member, "CN85", "distance_mi < 0") }
+    add_north(ann)
+    for body in [`{}`, `{"name":"X"}`, `{"near":"cn85"}`, `{"near":null}`] {
+      _ = edit_search(ann, body)
+    }
+
+    expect test_db.rows("select 1 from past_search").is_empty()
+
+    for body in [`{"near":"CN84"}`, `{"near":"CN83"}`] {
+      _ = edit_search(ann, body)
+      _ = edit_search(bo, body, id: 2)
+    }
+
+    expect test_db.rows("select 1 from past_search").size == 2
+    expect ann.delete("/searches/1").status() == 204
+    expect test_db.rows("select 1 from past_search").size == 1
+    expect admin().delete("/accounts/3").status() == 204
+    expect test_db.rows("select 1 from past_search").is_empty()
+  })
+}
