@@ -1,7 +1,7 @@
 // Compares the whole server with a plain model of who is alerted, written from SPEC.md.
 import json
 import server/scenarios { TestClient, checkpoint, kill, wait }
-import ./helpers { add_member, mount_tom, save_search, with_server }
+import ./helpers { add_member, edit_search, mount_tom, save_search, with_server }
 
 with scenarios
 
@@ -25,7 +25,14 @@ fn Wish.is_met_by(self, entry: Entry) -> Bool {
   }
 }
 
-type Action = save(Member, Wish) | delete_oldest(Member) | add(Entry) | edit_latest(Entry) | restart
+type Action =
+  | save(Member, Wish)
+  | edit_oldest(Member, Wish)
+  | delete_oldest(Member)
+  | add(Entry)
+  | edit_latest(Entry)
+  | restart
+
 type Actions = List<Action> where it.size <= 16
 
 data Saved { id: Int, member: Member, wish: Wish }
@@ -64,6 +71,13 @@ fn act(edit model: Model, clients: [TestClient], action: Action) {
     :save(member, wish) => {
       id = save_search(clients[Int(member)], wish.filter).int_at("id")
       model.searches.push(Saved { id, member, wish })
+    }
+    :edit_oldest(member, wish) => {
+      edit oldest = model.searches.first() else return
+      body = json.object().put("filter", wish.filter).finish()
+      status = edit_search(clients[Int(member)], body, oldest.id).status()
+      expect status == if oldest.member == member { 200 } else { 404 }
+      if oldest.member == member { oldest.wish = wish }
     }
     :delete_oldest(member) => {
       oldest = model.searches.first() else return

@@ -110,6 +110,11 @@ def main():
         saved = call("/searches", {"name": "Longest", "filter": text, "near": near})
         assert call("/searches")["items"][0]["near"] == near
         sorted_pages_are_quick("the longest search", f"/searches/{saved['id']}/repeaters?")
+
+        longest = {"name": "📡" * 200, "filter": text.replace("<0", "<1").ljust(2000), "near": "44" + near[2:]}
+        edited = call(f"/searches/{saved['id']}", longest, "PATCH")
+        assert [edited] == call("/searches")["items"] == [saved | longest]
+        sorted_pages_are_quick("the longest edit", f"/searches/{saved['id']}/repeaters?")
     finally:
         server.terminate()
         code = server.wait(40)

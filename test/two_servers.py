@@ -240,6 +240,25 @@ def an_overtaken_edit_leaves_the_distance_alone():
     call(token, "DELETE", path, status=204)
 
 
+def racing_edits_all_take_effect():
+    """Each field is edited by its own client, on both servers, while entries are being added."""
+    token = add_member("racer@example.com")
+    search = {"name": "Mine", "filter": "false", "near": "CN85"}
+    search_id = call(token, "POST", "/searches", search, 201)["id"]
+
+    with ThreadPoolExecutor(4) as pool:
+        for n in range(1, 31):
+            wanted = {"name": f"Name {n}", "filter": f"id = -{n}", "near": f"{n},0"}
+            details = random_details(random.Random(n), "Hill")
+            calls = [pool.submit(call, token, "POST", "/repeaters", details, 201)] + [
+                pool.submit(call, token, "PATCH", f"/searches/{search_id}", {field: value})
+                for field, value in wanted.items()
+            ]
+            for each in calls:
+                each.result()
+            assert call(token, "GET", "/searches")["items"] == [{"id": search_id} | wanted]
+
+
 def the_largest_batch_is_alerted():
     """A whole batch of members have all the searches they may, each as long as it may be."""
     inbox.clear()
@@ -311,6 +330,7 @@ def main():
         emails_match_a_plain_model()
         refused_emails_arrive_once()
         an_overtaken_edit_leaves_the_distance_alone()
+        racing_edits_all_take_effect()
         the_largest_batch_is_alerted()
         the_slowest_searches_are_alerted()
     finally:
