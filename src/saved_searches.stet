@@ -89,6 +89,19 @@ fn SavedSearch.after(self, given: Edit) -> SavedSearch {
 }
 
 fn update(member: SignedIn<Text>, edit tx: Tx, id: Int, body: http.Later<Edit>) -> SavedSearch {
+  // Nothing is written until the whole edit has been accepted, for the row as it is now.
+  claim before overwrite(_, _, was, now) {
+    last Tx.find<StoredSearch> returned some(found)
+      and found == was
+      and edited(_, was, _) returned now
+  }
+
+  claim if succeeds {
+    any overwrite(_, _, _, now) returned _ { now.saved == result }
+  }
+
+  claim never uses Db.write except [overwrite]
+
   before = error.found(tx.find<StoredSearch>(access.own_searches(member), id))
   after = edited(member, before, body.read())
   overwrite(edit tx, member, before, after)
@@ -97,6 +110,33 @@ fn update(member: SignedIn<Text>, edit tx: Tx, id: Int, body: http.Later<Edit>) 
 
 // Fails with 400 if the edit is refused.
 fn edited(member: SignedIn<Text>, before: StoredSearch, given: Edit) -> StoredSearch {
+  // A field that's given is taken, and one that's left out stays.
+  claim if succeeds {
+    result.saved.id == before.saved.id
+      and result.saved.name == (given.name else before.saved.name)
+      and result.saved.filter == (given.filter else before.saved.filter)
+      and match given.near {
+        some(near) => result.saved.near == near and result.origin.point() == near?.point()
+        none =>
+          result.saved.near == before.saved.near and result.origin.point() == before.origin.point()
+      }
+  }
+
+  claim if succeeds and given.filter is not none {
+    search.parse_new(result.saved.filter, result.origin.point()) returned _
+  }
+
+  // No edit leaves a working search naming something that it can't have.
+  claim if succeeds {
+    search.parse(result.saved.filter, result.origin.point()) returned _
+      or (result.saved.filter == before.saved.filter
+        and result.origin.point() == before.origin.point())
+  }
+
+  // An old filter never stops a rename, and its impossible values don't stop a move.
+  claim if given.filter is none and given.near is none { succeeds }
+  claim if given.filter is none { search.parse_new never called }
+
   saved = before.saved.after(given)
   origin = if given.near is some(near) { near?.point() } else { before.origin.point() }
   if given.filter is not none {
@@ -116,8 +156,29 @@ fn StoredSearch.without_near(self) -> WithoutNear {
   WithoutNear { id: @saved.id, name: @saved.name, filter: @saved.filter, origin: @origin }
 }
 
+spec fn is_row_of(columns: WithoutNear, stored: StoredSearch) -> Bool {
+  columns.id == stored.saved.id
+    and columns.name == stored.saved.name
+    and columns.filter == stored.saved.filter
+    and columns.origin == stored.origin
+}
+
 // `before` is the search as this transaction read it.
 fn overwrite(edit tx: Tx, member: SignedIn<Text>, before: StoredSearch, after: StoredSearch) {
+  claim if succeeds {
+    any Tx.save<Searches, OneOwner, WithoutNear>(_, _, was, now) returned _ {
+      is_row_of(was, before) and is_row_of(now, after)
+    }
+  }
+
+  claim Tx.save<Searches, OneOwner, WithoutNear>.calls.size <= 1
+
+  // A filter or a point is never replaced without being kept for the alerts that go by it.
+  claim if succeeds {
+    (after.saved.filter == before.saved.filter and after.origin == before.origin)
+      or past_searches.keep(_, _, before.saved.id, before.saved.filter, before.origin) returned _
+  }
+
   if after.saved.filter != before.saved.filter or after.origin != before.origin {
     past_searches.keep(edit tx, member, before.saved.id, before.saved.filter, before.origin)
   }
