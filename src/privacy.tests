@@ -3,8 +3,8 @@
 import server/scenarios { anonymous, checkpoint, set_peer, wait }
 import server/two_worlds
 import ./helpers {
-  add_member, admin, harbor, harbor_at, listing_near, mount_tom, save_near, save_search, with_relay,
-  with_server,
+  add_member, admin, edit_search, harbor, harbor_at, listing_near, mount_tom, save_near,
+  save_search, with_relay, with_server,
 }
 
 with scenarios
@@ -77,6 +77,12 @@ test "a point only goes to the database, and a distance from it only in its own 
 
       expect save_near(ann, "{near}x", "true").status() == 400
       expect ann.get(listing_near("{near}x")).status() == 400
+      expect edit_search(ann, "\{\"near\":\"{near}x\"}").status() == 400
+      expect edit_search(bo, "\{\"near\":\"{near}\"}").status() == 404
+    }
+
+    for body in [`{"near":"41.714775, -72.72726"}`, `{"near":"cn85Qx"}`] {
+      expect edit_search(ann, body).status() == 200
     }
 
     _ = save_near(bo, "0,0", "true")
@@ -91,6 +97,7 @@ test "a point only goes to the database, and a distance from it only in its own 
     set_peer("sql", :down)
     expect ann.get(listing_near("cn85Qx")).status() == 503
     expect save_near(ann, "41.714775, -72.72726", "true").status() == 503
+    expect edit_search(ann, `{"near":"cn85Qx"}`).status() == 503
     wait(5s)
 
     for text in ["cn85Qx", "CN85QX", "45.979167", "122.625", "41.714775", "72.72726"] {

@@ -4,7 +4,7 @@ import server/db { Schema }
 import server/scenarios { checkpoint, wait }
 import server/test_db
 import ./database { Migrations }
-import ./helpers { admin, admin_token, search_lines, with_token }
+import ./helpers { admin, admin_token, edit_search, search_lines, with_token }
 import ./main
 
 with scenarios
@@ -57,5 +57,18 @@ test "a stored entry, search and failed alert keep working, with null for what's
     wait(3s)
     expect search_lines(since, "ann") == ["- Old", "- Old"]
     expect ann.get("/alerts").json_at("items.0.before") == entry
+  })
+}
+
+test "a stored search can be edited, and its failed alert still has no distance" {
+  with_old_rows(() => {
+    ann = with_token("ann", admin().post("/accounts/2/token", "").text_at("token"))
+    since = checkpoint()
+    expect edit_search(ann, `{"near":"CN85"}`).status() == 200
+    expect admin().post("/alerts/retry", "").int_at("retried") == 1
+    wait(3s)
+    _ = ann.patch("/repeaters/1", `{"tone":"CC1"}`)
+    wait(3s)
+    expect search_lines(since, "ann") == ["- Old", "- Old (unknown)"]
   })
 }
