@@ -1,14 +1,31 @@
-// Searches and sorts ignore capitals and stray spaces.
+// Searches and sorts ignore capitals, stray spaces and how an accent was typed.
 import json
-import server/scenarios { Reply, TestClient, checkpoint, kill, wait }
+import server/scenarios { Checkpoint, Reply, TestClient, checkpoint, kill, wait }
 import ./fields
 import ./search
-import ./helpers { add_member, entries_in, harbor, listing, save_search, send_sql, with_server }
+import ./helpers {
+  add_member, entries_in, harbor, ids_in, listing, save_search, send_sql, with_server,
+}
 import ./repeater { Repeater }
 
 with scenarios
 
 fn counties(page: Reply) -> List<Text> { entries_in(page).map(entry => "{entry.county}") }
+
+fn emailed_counties(since: Checkpoint) -> List<Text> {
+  since.outgoing_calls("MAIL ann@example.com").flat_map(
+    email => email.body.lines().filter_map(line => copy try line.strip_prefix("County: "))
+  )
+}
+
+// This is what an earlier release left: a search that was in time for each change, and no alert.
+fn restart_with_old_search(filter: Str) {
+  send_sql("insert into saved_search (member_id, name, filter) values (2, 'Old', {filter})")
+  send_sql("update repeater_change set last_search_id = 1")
+  kill()
+  scenarios.start([])
+  wait(30s)
+}
 
 // Follows `next` through pages of one entry.
 fn one_by_one(member: TestClient, sort: Str) -> List<Repeater> {
@@ -36,9 +53,7 @@ test "capitals and stray spaces don't hide an entry, which is still shown as it 
 
     expect bob.patch("/repeaters/1", `{"county":"North"}`).text_at("county") == "North"
     wait(3s)
-    expect since.outgoing_calls("MAIL ann@example.com").flat_map(
-      email => email.body.lines().filter_map(line => copy try line.strip_prefix("County: "))
-    ) == ["north", " COAST", "North (was north)"]
+    expect emailed_counties(since) == ["north", " COAST", "North (was north)"]
   })
 }
 
@@ -63,21 +78,70 @@ test "what was stored before follows the rule too, though nobody is told of its 
     (ann, since) = (add_member("ann"), checkpoint())
     _ = ann.post("/repeaters", harbor.replace("Coast", "north "))
     wait(3s)
-
-    // This is what an earlier release left: a search that was in time for the change, and no alert.
-    send_sql(
-      "insert into saved_search (member_id, name, filter) values (2, 'Old', 'county = \"North\"')"
-    )
-    send_sql("update repeater_change set last_search_id = 1")
-    kill()
-    scenarios.start([])
-    wait(30s)
+    restart_with_old_search(`county = "North"`)
     expect counties(ann.get("/searches/1/repeaters")) == ["north "]
     expect ann.get("/alerts").int_at("items.size") == 0
 
     _ = ann.patch("/repeaters/1", `{"county":"Coast"}`)
     wait(3s)
     expect since.outgoing_calls("MAIL").size == 1
+  })
+}
+
+// U+00A0 is a no-break space, and U+0303 is a combining tilde.
+const look_alikes: List<Text> = ["West\u{a0}", "Don\u{303}a Ana", "DOÑA ANA", "Doña\u{a0}Ana"]
+
+fn add_counties(member: TestClient, names: [Text]) {
+  for county in names {
+    expect member.post("/repeaters", harbor.replace("Coast", county)).status() == 201
+    wait(1s)
+  }
+}
+
+test "text that looks the same doesn't hide an entry, and correcting it is a change" {
+  with_server(() => {
+    (ann, bob, since) = (add_member("ann"), add_member("bob"), checkpoint())
+    _ = save_search(ann, `county in ("West", "doña ana")`)
+    add_counties(bob, look_alikes + ["Dona Ana"])
+    expect counties(ann.get("/searches/1/repeaters")) == look_alikes
+
+    _ = bob.patch("/repeaters/1", `{"county":"West"}`)
+    wait(3s)
+    expect emailed_counties(since) == look_alikes + ["West (was West\u{a0})"]
+  })
+}
+
+test "a search's own text may be typed in any of those ways" {
+  with_server(() => {
+    ann = add_member("ann")
+    add_counties(ann, look_alikes + ["Dona Ana"])
+    for (filter, ids) in [
+      ("county = \"DON\u{303}A ANA\u{a0}\"", [2, 3, 4][..]),
+      (`county contains "ÑA A"`, [2, 3, 4]),
+      ("county starts_with \"don\u{303}a\u{a0}\"", [2, 3, 4]),
+      (`county like "do_a ana"`, [2, 3, 4, 5]),
+      ("mode = \"dmr\u{a0}\"", [1, 2, 3, 4, 5]),
+    ] {
+      id = save_search(ann, filter).int_at("id")
+      expect ids_in(ann.get("/searches/{id}/repeaters")) == ids
+      expect ids_in(ann.get(listing(filter))) == ids
+    }
+  })
+}
+
+test "look-alikes that were stored before are listed and sorted, but only alert once they're edited" {
+  with_server(() => {
+    (ann, since) = (add_member("ann"), checkpoint())
+    add_counties(ann, ["DOÑA ANA", "\u{a0}West", "Don\u{303}a Ana", "Coast"])
+    restart_with_old_search(`county = "doña ana"`)
+    expect ids_in(ann.get("/searches/1/repeaters")) == [1, 3]
+    expect ids_in(ann.get("/repeaters?sort=county")) == [4, 1, 3, 2]
+    expect one_by_one(ann, "county") == entries_in(ann.get("/repeaters?sort=county"))
+    expect since.outgoing_calls("MAIL").is_empty()
+
+    _ = ann.patch("/repeaters/3", `{"tone":"CC1"}`)
+    wait(3s)
+    expect emailed_counties(since) == ["Don\u{303}a Ana"]
   })
 }
 
