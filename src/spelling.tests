@@ -1,5 +1,6 @@
 // Searches and sorts ignore capitals, stray spaces and how an accent was typed.
 import json
+import unicode
 import server/scenarios { Checkpoint, Reply, TestClient, checkpoint, kill, wait }
 import ./fields
 import ./search
@@ -153,8 +154,19 @@ fn text_in(entry: Repeater, field: Str) -> Text? {
   json.parse(json.encode(entry)).at(field).opt_text().map(text => copy text)
 }
 
+// It goes by Unicode's own tables, wherever they stay within Latin-1.
 fn plain(text: Str, keeps_spaces: Bool = false) -> List<Char> {
-  var chars = text.char_list().map(char => char.lower_ascii())
+  var chars = List<Char>()
+  for char in text.replace("\u{a0}", " ").chars {
+    if chars.last() is some(letter)
+        and unicode.compose_chars(letter, char) is some(accented)
+        and accented <= 'ÿ' {
+      chars[chars.size - 1] = accented
+    } else {
+      chars.push(if char <= 'ÿ' { unicode.lower_char(char) } else { char })
+    }
+  }
+
   while not keeps_spaces and chars.first() == ' ' { _ = chars.remove(0) }
   while not keeps_spaces and chars.last() == ' ' { _ = chars.pop() }
   chars
@@ -205,8 +217,8 @@ fn holds(left: Side, operator: Str, right: Side, entry: Repeater) -> Bool {
   }
 }
 
-// "[" is between the capitals and the small letters, and U+00A0 is a no-break space. The last
-// three are about as long as a text can be.
+// "[" is between the capitals and the small letters. The last three are about as long as a text can
+// be.
 const typed: List<Text> = [
   "north",
   " NORTH  ",
@@ -215,6 +227,9 @@ const typed: List<Text> = [
   "Île",
   "île ",
   "\u{a0}north",
+  "I\u{302}LE\u{a0}",
+  "ile",
+  "north\u{a0}East",
   " FM",
   "70CM",
   "📡".repeat(198) + "B",
@@ -243,6 +258,21 @@ fn add_typed_entries(member: TestClient) -> List<Repeater> {
   entries_in(member.get("/repeaters"))
 }
 
+fn check_search(member: TestClient, entries: [Repeater], left: Side, operator: Str, right: Side) {
+  operand = if operator == "in" { "({right.written()})" } else { right.written() }
+  text = "{left.written()} {operator} {operand}"
+  expected = entries.filter(entry => holds(left, operator, right, entry))
+  expect (text, entries_in(member.get(listing(text)))) == (text, expected)
+
+  parsed = search.parse(text)
+  expect (text, entries.filter(entry => parsed.matches(fields.record_of(entry))))
+    == (text, expected)
+}
+
+const operators: List<Text> = [
+  "=", "!=", "in", "<", "<=", ">", ">=", "contains", "starts_with", "like",
+]
+
 test "however text is spelled, a search that's run or tested for an alert does as the model says" {
   set_time_limit(5m)
   field = each(text_fields)
@@ -261,9 +291,12 @@ test "however text is spelled, a search that's run or tested for an alert does a
       :quoted("% "),
       :quoted("_M"),
       :quoted("î"),
+      :quoted("I\u{302}"),
+      :quoted("H\u{a0}"),
+      :quoted("_LE"),
     ]
 
-    for operator in ["=", "!=", "in", "<", "<=", ">", ">=", "contains", "starts_with", "like"] {
+    for operator in operators {
       var others = copy words
       if operator != "in" { others.append(text_fields.map(other => Side.field(other))) }
       if operator is not ("=" | "!=" | "in") { others.extend(patterns) }
@@ -274,16 +307,7 @@ test "however text is spelled, a search that's run or tested for an alert does a
         pairs.append(others.map(other => (copy other, Side.field(field))))
       }
 
-      for (left, right) in pairs {
-        operand = if operator == "in" { "({right.written()})" } else { right.written() }
-        text = "{left.written()} {operator} {operand}"
-        expected = entries.filter(entry => holds(left, operator, right, entry))
-        expect (text, entries_in(ann.get(listing(text)))) == (text, expected)
-
-        parsed = search.parse(text)
-        expect (text, entries.filter(entry => parsed.matches(fields.record_of(entry))))
-          == (text, expected)
-      }
+      for (left, right) in pairs { check_search(ann, entries, left, operator, right) }
     }
   })
 }
@@ -300,6 +324,76 @@ test "however text is spelled, each field sorts as the model says, with nulls la
       for (sign, mark) in [(1, ""), (-1, "-")] {
         expect one_by_one(ann, "{mark}{field},id")
           == entries.sorted_by(entry => sign * ranks[entry.id.value - 1])
+      }
+    }
+  })
+}
+
+fn chars_between(first: u32, last: u32) -> List<Char> {
+  List.filled_by(Int(last - first) + 1, at => Char.of(first + u32(at)) else panic("it's a Char"))
+}
+
+test "each letter of Latin-1 and the next block, and each with each accent, is as the model says" {
+  set_time_limit(5m)
+  letters = chars_between(0x41, 0x5a) + chars_between(0x61, 0x7a)
+  accented =
+    chars_between(0x300, 0x338).flat_map(accent => letters.flat_map(letter => [letter, accent]))
+  all = accented + chars_between(0xa0, 0x17f).filter(char => not char.is_unsafe_to_print())
+  with_server(() => {
+    ann = add_member("ann")
+    for some_chars in all.chunks(200) {
+      county = spelled(some_chars)
+      expect ann.post("/repeaters", harbor.replace("Coast", county)).status() == 201
+      expect key_of(county) == spelled(plain(county))
+    }
+
+    entries = entries_in(ann.get("/repeaters"))
+    for entry in entries {
+      for text in [copy entry.county, spelled(plain(entry.county))] {
+        check_search(ann, entries, :field("county"), "=", :quoted(text))
+      }
+    }
+  })
+}
+
+// Ÿ is a capital of ÿ that's outside Latin-1, and × is among its capitals.
+const pieces: List<Text> = [
+  " ",
+  "\u{a0}",
+  "n",
+  "N",
+  "ñ",
+  "Ñ",
+  "\u{303}",
+  "y",
+  "Y",
+  "ÿ",
+  "Ÿ",
+  "\u{308}",
+  "×",
+  "÷",
+  "%",
+  "_",
+]
+
+type Piece = Int where 0 <= it < pieces.size
+type Words = [[Piece; 4]; 4]
+
+test "whatever is mixed in a text, a search does as the model says" (words: Words) {
+  set_time_limit(5m)
+  texts = words.map(word => word.map(piece => copy pieces[piece]).join(""))
+  with_server(() => {
+    ann = add_member("ann")
+    for text in texts {
+      for county in [text + "x", "x" + unicode.nfd(unicode.upper(text))] {
+        expect ann.post("/repeaters", harbor.replace("Coast", county)).status() == 201
+      }
+    }
+
+    entries = entries_in(ann.get("/repeaters"))
+    for operator in operators {
+      for text in [copy texts[0], texts[0] + "x", "x" + texts[0]] {
+        check_search(ann, entries, :field("county"), operator, :quoted(text))
       }
     }
   })
