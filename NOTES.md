@@ -57,15 +57,16 @@ The rest:
 - An entry may be marked split though its offset is the standard one.
 - A tone, a location, a county or a search's name is one line of up to 200 characters.
 - An edit that changes nothing alerts nobody, nor does one whose coordinates round to what's stored.
-  Correcting capitals or spaces is a change. Members are alerted of their own edits too.
+  Correcting capitals, spaces or how an accent was typed is a change. Members are alerted of their
+  own edits too.
 - Coordinates are rounded from the digits that were sent, however many there are.
 - A number in a `near` may have a plus sign, leading zeros or an exponent. It may only have ordinary
   spaces around it, and a locator may have none.
 - A `near` in the query of `GET /searches/:id/repeaters` is ignored.
 - An email about a new entry has no "was" in its distances. `GET /alerts` shows no distances.
 - With `SMTP=log`, an email is printed without its distances, because of rule 11.
-- The only space that searches and sorts ignore is the ordinary one, U+0020. Sorts otherwise follow
-  the database's collation.
+- Apart from what README.md says that they ignore, sorts follow the database's collation.
+- A no-break space only counts as a space inside a search's quotes, and not between its words.
 - A search hears only of changes made after it was saved.
 - An edit that would leave a search naming `distance_mi` with no point gets 400, because of rule 6.
 - A `filter` that an edit gives is checked even if it's the one that the search already has.

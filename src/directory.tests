@@ -329,7 +329,8 @@ test "a search finds the same entries in SQL as it does in memory" {
       (`location like "h_rbor%"`, [2]),
       (`county = "north"`, [1]),
       (`county > "Z"`, [3]),
-      (`county starts_with "î"`, []),
+      (`county starts_with "î"`, [3]),
+      (`county starts_with "i"`, []),
       (`mode = "fm" and not status = "off_air"`, [1]),
     ]
     for (text, ids) in cases {

@@ -6,7 +6,7 @@ import sql { Row }
 import server/db_query
 import ./distance { Measured, Miles }
 import ./repeater { Repeater }
-import ./spelling { key_of }
+import ./spelling { key_of, respelled }
 
 pub type Field =
   | id
@@ -36,19 +36,45 @@ pub data Keyed is Row {
   callsign_key: Text?,
 }
 
-// These are `spelling.key_of` in SQL. Under "C", `lower` only changes ASCII letters. The keys then
-// sort in the database's own order, which may put "île" before "north".
+// This is `spelling.key_of(typed)` in SQL. Under "C", `lower` only changes ASCII letters. The rest
+// are spelled out, since `normalize` and the other collations don't stop at Latin-1. That's slow,
+// so it's skipped for a text that has nothing to respell.
+const key_of_typed: Sql = """
+  btrim(case when typed collate "C" !~ '[\u{a0}À-Þ\u{300}-\u{327}]'
+  then lower(typed collate "C") else
+    replace(replace(replace(replace(replace(replace(replace(replace(replace(
+    replace(replace(replace(replace(replace(replace(replace(replace(replace(
+    replace(replace(replace(replace(replace(replace(replace(replace(replace(
+    translate(lower(typed collate "C"),
+      '\u{a0}ÀÁÂÃÄÅÆÇÈÉÊËÌÍÎÏÐÑÒÓÔÕÖØÙÚÛÜÝÞ', ' àáâãäåæçèéêëìíîïðñòóôõöøùúûüýþ'),
+    'a\u{300}', 'à'), 'e\u{300}', 'è'), 'i\u{300}', 'ì'), 'o\u{300}', 'ò'),
+    'u\u{300}', 'ù'), 'a\u{301}', 'á'), 'e\u{301}', 'é'), 'i\u{301}', 'í'),
+    'o\u{301}', 'ó'), 'u\u{301}', 'ú'), 'y\u{301}', 'ý'), 'a\u{302}', 'â'),
+    'e\u{302}', 'ê'), 'i\u{302}', 'î'), 'o\u{302}', 'ô'), 'u\u{302}', 'û'),
+    'a\u{303}', 'ã'), 'n\u{303}', 'ñ'), 'o\u{303}', 'õ'), 'a\u{308}', 'ä'),
+    'e\u{308}', 'ë'), 'i\u{308}', 'ï'), 'o\u{308}', 'ö'), 'u\u{308}', 'ü'),
+    'y\u{308}', 'ÿ'), 'a\u{30a}', 'å'), 'c\u{327}', 'ç')
+  end)
+  """
+
+// The keys sort in the database's own order, which may put "île" before "north". Only three fields
+// can have more than ASCII. With `offset 0`, those are keyed once, however often they're named.
 pub fn keyed(entries: sql.Rows<Measured>) -> sql.Rows<Keyed> {
   """
     select *,
       lower(btrim(band) collate "C") collate "default" as band_key,
-      lower(btrim(tone) collate "C") collate "default" as tone_key,
-      lower(btrim(location) collate "C") collate "default" as location_key,
-      lower(btrim(county) collate "C") collate "default" as county_key,
       lower(btrim(mode) collate "C") collate "default" as mode_key,
       lower(btrim(status) collate "C") collate "default" as status_key,
       lower(btrim(callsign) collate "C") collate "default" as callsign_key
-    from {entries}
+    from (select * from {entries}) entry, lateral (
+      select
+        (select {key_of_typed} from (values (entry.tone)) given (typed))
+          collate "default" as tone_key,
+        (select {key_of_typed} from (values (entry.location)) given (typed))
+          collate "default" as location_key,
+        (select {key_of_typed} from (values (entry.county)) given (typed))
+          collate "default" as county_key
+      offset 0) keys
     """
 }
 
@@ -110,8 +136,8 @@ fn decimal_value<D: Decimal>(number: D?) -> Value {
   if number is some(known) { :decimal(Unbounded.of(known)) } else { :null }
 }
 
-// Under each name that a search may use, the record has the entry's value of that name. A text has
-// no ASCII capitals there, and no spaces at its ends.
+// Under each name that a search may use, the record has the entry's value of that name. A text is
+// respelled there, and has no ASCII capitals, and no spaces at its ends.
 pub spec fn is_record_of(record: filters.Record, entry: Repeater) -> Bool {
   has_int(record, "id", entry.id.value)
     and has_text(record, "band", entry.band)
@@ -143,8 +169,8 @@ spec fn has_int(record: filters.Record, name: Str, value: Int) -> Bool {
 
 spec fn has_text(record: filters.Record, name: Str, value: Str?) -> Bool {
   match value {
-    some(text) =>
-      record.get(name) is some(:text(found)) and found == text.trim_chars(" ").lower_ascii()
+    some(text) => record.get(name) is some(:text(found))
+      and found == respelled(text).trim_chars(" ").lower_ascii()
     none => record.get(name) is some(:null)
   }
 }
