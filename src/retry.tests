@@ -118,6 +118,24 @@ test "whatever fails during retries, the email is sent once, or is shown as unco
   })
 }
 
+test "a retry that's repeated with the same key is made once" {
+  with_server(() => {
+    ann = add_member("ann")
+    _ = save_search(ann, "true")
+    set_peer("smtp", :status(550))
+    add_entry(ann, "Hill")
+
+    keyed = admin().with_header("idempotency-key", "k")
+    expect simulate(only: [], () => tasks.map_index(2, _ => retry(keyed))) == [1, 1]
+    wait(3s)
+    set_peer("smtp", :ok)
+    expect retry(keyed) == 1
+    wait(3s)
+    expect deliveries(ann) == ["failed"]
+    expect keyed.post("/repeaters", mount_tom).text_at("code") == "key_reused"
+  })
+}
+
 // ## Any history of changes and retries, against a plain model
 
 // What the relay does with each email for now.

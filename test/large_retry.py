@@ -8,6 +8,7 @@ import collections
 import contextlib
 import json
 import os
+import random
 import re
 import socketserver
 import subprocess
@@ -177,6 +178,56 @@ def a_large_retry_succeeds_while_an_entry_is_edited(bob, with_emails):
         assert collections.Counter(inbox) == collections.Counter(expected)
 
 
+def any_write(bob, rng):
+    """Makes one of the writes that members and staff have, on either server."""
+    port = rng.choice([PORT, PORT + 1])
+    text = f"T{rng.random()}"
+    kind = rng.choice(["edit", "add", "search", "member"])
+    if kind == "edit":
+        call(bob, "PATCH", "/repeaters/1", {"tone": text}, port=port)
+    elif kind == "add":
+        call(bob, "POST", "/repeaters", ENTRY, 201, port)
+    elif kind == "search":
+        saved = call(bob, "POST", "/searches", {"name": text, "filter": "true"}, 201, port)
+        call(bob, "PATCH", f"/searches/{saved['id']}", {"near": "CN85"}, port=port)
+        call(bob, "DELETE", f"/searches/{saved['id']}", status=204, port=port)
+    else:
+        account = {"name": text, "email": "brief@example.com", "role": "member"}
+        added = call(ADMIN, "POST", "/accounts", account, 201, port)
+        call(ADMIN, "DELETE", f"/accounts/{added['id']}", status=204, port=port)
+
+
+def a_retry_is_killed():
+    """Returns once it's clear what the retry had saved by then."""
+    before = count("failed")
+    with ThreadPoolExecutor(1) as pool, server(PORT + 1):
+        pool.submit(retry, PORT + 1)
+        wait_until("the retry to get somewhere", lambda: count("failed") < before)
+    sql("begin; lock alert in share mode; commit")
+
+
+def any_backlog_is_taken_once_whatever_goes_on(bob):
+    rng = random.Random(1)
+    for members, staff, is_killed in [(1, 1, False), (rng.randint(2, 249), 3, False), (250, 2, True)]:
+        first_change = int(sql("select max(id) + 1 from repeater_change"))
+        changes = 30_000 // members
+        put_failed_alerts(members, changes)
+        if is_killed:
+            a_retry_is_killed()
+
+        left = count("failed")
+        with server(PORT + 1), meanwhile(lambda _: any_write(bob, rng), 0.2):
+            with ThreadPoolExecutor(staff) as pool:
+                counts = list(pool.map(retry, [PORT + n % 2 for n in range(staff)]))
+        assert sum(counts) == left and count("failed") == 0, (members, counts, left)
+
+        # The relay is down, so each alert still has the one job that will email it.
+        jobs = sql(f"""
+            select count(*), count(distinct value) from st_jobs where queue = 'emails' and
+              (value::jsonb ->> 'change_id')::int - {first_change} between 0 and {changes - 1}""")
+        assert jobs == f"{members * changes}|{members * changes}", (members, jobs)
+
+
 def main():
     with_emails = "--with-emails" in sys.argv
     if with_emails:
@@ -189,6 +240,8 @@ def main():
         for n in range(250):
             call(add_member(f"m{n}"), "POST", "/searches", {"name": "All", "filter": "true"}, 201)
         a_large_retry_succeeds_while_an_entry_is_edited(bob, with_emails)
+        if not with_emails:
+            any_backlog_is_taken_once_whatever_goes_on(bob)
 
 
 main()
