@@ -14,7 +14,7 @@
    split.
 3. I'm alerted of a change only if the entry matched one of my saved searches before or after it.
 4. I'm alerted of a change at most once, however many of my searches match, and however often staff
-   retry, even at the same moment.
+   retry, and however their retries overlap or stop.
 5. If a saved change matches one of my searches, I'm alerted, even if the server restarts or the
    mail relay is down for a while. Rule 4 comes first where the two conflict.
 6. A search that names a field the directory lacks, or has one of README.md's impossible values, is
@@ -30,6 +30,8 @@
 14. Only I can edit my search. Not even staff can.
 15. A refused edit leaves my search exactly as it was.
 16. If two edits of different fields of my search are accepted at the same moment, both take effect.
+17. A retry succeeds however many alerts have failed, while edits go on, and takes each once at most.
+    If it's cut short, asking again takes what's left.
 
 ## Other rules
 The owner has settled these:
@@ -89,7 +91,9 @@ The rest:
 - An alert's `delivery` is `waiting` until it's `sent` or `unconfirmed`. It's `canceled` if all the
   searches that matched were deleted first. It's `failed` if the relay refused the email, or was
   still not taking it a week after the change.
-- A retried alert's week still counts from its change. A retry is all or nothing, and takes about a
-  second for 8,000 alerts. Another that has to wait several seconds for it may get 503.
+- A retried alert's week still counts from its change. A retry takes those whose week hadn't ended
+  when it began, at about 5,000 a second. Their emails start before it has answered.
+- Retries that overlap share the alerts, and each counts those that it took. One that's asked again
+  after being cut short counts only what was left, even under the same idempotency key.
 - The log has the relay's reason for each try that didn't send an email, and a line for each alert
   that's left `failed` or `unconfirmed`. Those have the ids of the member and the change, and no address.

@@ -11,6 +11,7 @@ import server/http { Staff }
 import server/jobs
 import server/jobs_sql { Queue }
 import server/mail
+import server/row
 import ./access { Alerts }
 import ./changes { Change }
 import ./distance
@@ -42,6 +43,7 @@ pub fn Mailer.from_settings() -> Mailer {
 
 data AlertKey { member_id: Int, change_id: Int }
 AlertKey is Json { is_saved = true }
+AlertKey is Row
 
 fn describe(key: AlertKey) -> LogLine {
   "the email to member {key.member_id} about change {key.change_id}"
@@ -263,28 +265,52 @@ fn take_step(edit tx: Tx, key: AlertKey, step: Step) -> Bool {
   now != was
 }
 
-// Puts each failed alert whose change is under a week old back to waiting. Returns their number.
-pub fn retry_failed(edit tx: Tx, staff: Staff<Text>) -> Int {
-  claim never uses Db.write except [retry]
+// A transaction that takes long keeps conflicting with other writes, and is never saved.
+const retries_per_transaction = 100
 
+// A week's alerts may be too many to hold at once.
+const keys_per_read = 10_000
+
+// Puts each failed alert whose change is under a week old back to waiting. Returns their number.
+//
+// It goes through them once, in order, so it doesn't take one again that's refused meanwhile. If
+// it's cut short, those that it hasn't reached are still failed.
+pub fn retry_failed(staff: Staff<Text>) -> Int {
+  claim never uses Db.write except [retry_batch]
+
+  oldest = row.required(db.one<Moment>("select now() - {give_up_after}"))
   failed = access.alerts_for_staff(staff).where("""
     delivery = 'failed' and change_id in (
-      select repeater_change.id from {access.changes()}
-      where repeater_change.made_at > now() - {give_up_after})
+      select repeater_change.id from {access.changes()} where repeater_change.made_at > {oldest})
     """)
 
-  // A week's alerts may be too many to hold at once, so this takes one member's at a time.
-  var count = 0
-  for member_id in tx.all<Int>("select distinct member_id from {failed} order by member_id") {
-    for alert in tx.all<StoredAlert>(
-      "select * from {failed} where member_id = {member_id} order by change_id"
-    ) {
-      retry(edit tx, staff, alert)
-      count += 1
+  var count = 0, last = AlertKey { member_id: 0, change_id: 0 }
+  loop {
+    keys = db.all<AlertKey>("""
+      select member_id, change_id from {failed}
+      where (member_id, change_id) > ({last.member_id}, {last.change_id})
+      order by member_id, change_id limit {keys_per_read}
+      """)
+    last = keys.last() else return count
+    for batch in keys.chunks(retries_per_transaction) {
+      count += db.transaction(tx => retry_batch(edit tx, staff, batch))
     }
   }
+}
 
-  count
+// Returns how many of them were still failed, since another retry may have got there first.
+fn retry_batch(edit tx: Tx, staff: Staff<Text>, keys: [AlertKey]) -> Int {
+  claim never uses Db.write except [retry]
+
+  (member_ids, change_ids) = (keys.map(key => key.member_id), keys.map(key => key.change_id))
+  alerts = tx.all<StoredAlert>("""
+    select * from {access.alerts_for_staff(staff)}
+    where delivery = 'failed' and (member_id, change_id) in (
+      select * from unnest({member_ids}::int8[], {change_ids}::int8[]))
+    order by member_id, change_id
+    """)
+  for alert in alerts { retry(edit tx, staff, alert) }
+  alerts.size
 }
 
 // `alert` is as this transaction read it.

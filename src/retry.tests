@@ -3,7 +3,7 @@ import json
 import tasks
 import server/scenarios { TestClient, becomes_true, checkpoint, kill, move_clock, set_peer, wait }
 import server/test_db
-import ./helpers { add_member, admin, mount_tom, save_search, with_server }
+import ./helpers { add_member, admin, mount_tom, save_search, send_sql, with_server }
 
 with scenarios
 
@@ -133,6 +133,26 @@ test "a retry that's repeated with the same key is made once" {
     wait(3s)
     expect deliveries(ann) == ["failed"]
     expect keyed.post("/repeaters", mount_tom).text_at("code") == "key_reused"
+  })
+}
+
+test "a retry that's cut short can be asked again under its key, and takes what's left" {
+  with_server(() => {
+    (ann, since) = (add_member("ann"), checkpoint())
+    _ = save_search(ann, "true")
+    set_peer("smtp", :status(550))
+    add_entry(ann, "Hill")
+    set_peer("smtp", :ok)
+
+    // The database then refuses its write, once it has its key.
+    keyed = admin().with_header("idempotency-key", "k")
+    send_sql("alter table alert add constraint stuck check (delivery <> 'waiting')")
+    expect keyed.post("/alerts/retry", "").status() == 400
+    send_sql("alter table alert drop constraint stuck")
+
+    expect retry(keyed) == 1
+    wait(3s)
+    expect deliveries(ann) == ["sent"] and since.outgoing_calls("MAIL").size == 1
   })
 }
 

@@ -4,7 +4,6 @@
 Sending that many emails takes minutes, so here the relay is down, and the failed alerts are put
 straight into the database. slow/large_retry.sh passes --with-emails, to do it all through a relay.
 """
-import collections
 import contextlib
 import json
 import os
@@ -53,6 +52,9 @@ class Relay(socketserver.StreamRequestHandler):
 class RelayServer(socketserver.ThreadingTCPServer):
     allow_reuse_address = daemon_threads = True
     request_queue_size = 64
+
+    def handle_error(self, *_):
+        """The server is killed with its connections open."""
 
 
 def sql(statement):
@@ -160,8 +162,7 @@ def put_failed_alerts(members, changes):
 def a_large_retry_succeeds_while_an_entry_is_edited(bob, with_emails):
     if with_emails:
         refusing.set()
-        for _ in range(200):
-            call(bob, "POST", "/repeaters", ENTRY, 201)
+        added = [call(bob, "POST", "/repeaters", ENTRY, 201) for _ in range(200)]
         wait_until("the refusals", lambda: count("failed") == 50_000)
         refusing.clear()
     else:
@@ -172,10 +173,10 @@ def a_large_retry_succeeds_while_an_entry_is_edited(bob, with_emails):
     assert retry() == count("failed") == 0
 
     if with_emails:
-        changes = [(str(id), "none") for id in range(2, 202)] + [("1", edit["tone"]) for edit in edits]
+        changes = [(str(entry["id"]), entry["tone"] or "none") for entry in added + edits]
         expected = [(f"m{n}", *change) for n in range(250) for change in changes]
         wait_until("the emails", lambda: count("sent") >= len(expected))
-        assert collections.Counter(inbox) == collections.Counter(expected)
+        assert sorted(inbox) == sorted(expected), (len(inbox), list(set(inbox) ^ set(expected))[:9])
 
 
 def any_write(bob, rng):
@@ -228,6 +229,15 @@ def any_backlog_is_taken_once_whatever_goes_on(bob):
         assert jobs == f"{members * changes}|{members * changes}", (members, jobs)
 
 
+def an_alert_that_fails_again_is_left_for_the_next_retry():
+    first_change = int(sql("select max(id) + 1 from repeater_change"))
+    put_failed_alerts(members=100, changes=120)
+    refuse = f"update alert set delivery = 'failed' where change_id = {first_change} and delivery = 'waiting'"
+    with meanwhile(lambda _: sql(refuse), 0.1):
+        assert retry() == 12_000
+    assert retry() > 0
+
+
 def main():
     with_emails = "--with-emails" in sys.argv
     if with_emails:
@@ -242,6 +252,7 @@ def main():
         a_large_retry_succeeds_while_an_entry_is_edited(bob, with_emails)
         if not with_emails:
             any_backlog_is_taken_once_whatever_goes_on(bob)
+            an_alert_that_fails_again_is_left_for_the_next_retry()
 
 
 main()
