@@ -4,7 +4,8 @@ import tasks
 import server/scenarios { TestClient, becomes_true, checkpoint, kill, move_clock, set_peer, wait }
 import server/test_db
 import ./helpers {
-  add_member, admin, edit_search, harbor_at, save_near, search_lines, send_sql, with_server,
+  add_member, admin, edit_search, harbor_at, save_near, save_search, search_lines, send_sql,
+  with_server,
 }
 
 with scenarios
@@ -84,6 +85,57 @@ test "a late or retried email has my search's new name, and the distance at whic
     expect admin().post("/alerts/retry", "").int_at("retried") == if is_retried { 1 } else { 0 }
     finish_jobs()
     expect search_lines(since, "ann") == ["- Moved (6.9 mi)"]
+  })
+}
+
+fn retry_emails() {
+  set_peer("smtp", :ok)
+  _ = admin().post("/alerts/retry", "")
+  wait(3s)
+}
+
+test "a late email says when its distances are from a point that my search no longer has" {
+  with_server(() => {
+    (ann, bob, since) = (add_member("ann"), add_member("bob"), checkpoint())
+    _ = save_near(ann, "CN85", "distance_mi <= 30")
+    set_peer("smtp", :status(550))
+    add_north(bob)
+    _ = bob.patch("/repeaters/1", `{"latitude":46.5}`)
+    wait(3s)
+    _ = edit_search(ann, `{"name":"New house","near":"CN84"}`)
+    retry_emails()
+    expect search_lines(since, "ann").sorted() == [
+      "- New house (6.9 mi, from its earlier point)",
+      "- New house (69.1 mi, was 6.9 mi, from its earlier point)",
+    ]
+
+    add_south(bob)
+    wait(3s)
+    expect search_lines(since, "ann")[2..] == ["- New house (6.9 mi)"]
+  })
+}
+
+test "it doesn't say so of a point that's retyped or put back, or of a search that had none" {
+  with_server(() => {
+    (cy, bob, since) = (add_member("cy"), add_member("bob"), checkpoint())
+    for name in ["Same", "Back", "Gone"] { _ = save_near(cy, "CN85", "true", name) }
+    _ = save_search(cy, "true", "None")
+    set_peer("smtp", :status(550))
+    add_north(bob)
+    wait(3s)
+    for (id, near) in [
+      (1, `"45.5, -123"`),
+      (2, `"CN84"`),
+      (2, `"CN85"`),
+      (3, "null"),
+      (4, `"CN85"`),
+    ] {
+      expect edit_search(cy, "\{\"near\":{near}}", id).status() == 200
+    }
+
+    retry_emails()
+    expect search_lines(since, "cy")
+      == ["- Same (6.9 mi)\n- Back (6.9 mi)\n- Gone (6.9 mi, from its earlier point)\n- None"]
   })
 }
 
