@@ -318,6 +318,22 @@ test "whatever changes during a try, an email has the address and searches of wh
   })
 }
 
+test "a search that's moved during a try isn't shown with its old point's distance as its own" {
+  with_relay("127.0.0.1:2525", is_local: true, () => {
+    ann = add_member("ann")
+    _ = save_near(ann, "CN85", "true")
+    _ = ann.post("/repeaters", harbor_at("45.6", "-123"))
+    accept_recipient()
+    _ = ann.patch("/searches/1", `{"near":"CN84"}`)
+    expect take_email() is none
+
+    wait(2s)
+    move_clock(5m)
+    accept_recipient()
+    expect take_email() is some(email) and email.contains("- Home (6.9 mi, from its earlier point)")
+  })
+}
+
 test "an email isn't completed until its mark has been saved" {
   with_server(() => {
     (ann, since) = (add_member("ann"), checkpoint())

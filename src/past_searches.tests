@@ -1,11 +1,13 @@
 // A search that's edited between a change and its alert.
 import json
 import tasks
-import server/scenarios { TestClient, becomes_true, checkpoint, kill, move_clock, set_peer, wait }
+import server/scenarios {
+  Reply, TestClient, becomes_true, checkpoint, kill, move_clock, set_peer, wait,
+}
 import server/test_db
 import ./helpers {
-  add_member, admin, edit_search, harbor_at, save_near, save_search, search_lines, send_sql,
-  with_server,
+  Spot, add_member, admin, distances_in, move_to, save_at, edit_search, harbor_at, save_near,
+  save_search, search_lines, send_sql, with_server,
 }
 
 with scenarios
@@ -136,6 +138,62 @@ test "it doesn't say so of a point that's retyped or put back, or of a search th
     retry_emails()
     expect search_lines(since, "cy")
       == ["- Same (6.9 mi)\n- Back (6.9 mi)\n- Gone (6.9 mi, from its earlier point)\n- None"]
+  })
+}
+
+// The line for a search that listed an entry as `shown`, from one spot, and is now at another.
+fn line_for(shown: Reply, from: Spot, now: Spot) -> Text {
+  if from == :nowhere { return "- Home" }
+  remark = if from.place == now.place { "" } else { ", from its earlier point" }
+  "- Home ({distances_in(shown)[0]} mi{remark})"
+}
+
+fn latest_entry(member: TestClient, search_id: Int) -> Reply {
+  member.get("/searches/{search_id}/repeaters?sort=-id&limit=1")
+}
+
+test "wherever a search moves from and to, a distance is from its point, or says that it isn't" {
+  with_server(() => {
+    (ann, since) = (add_member("ann"), checkpoint())
+    moves = Spot.all.flat_map(from => Spot.all.map(to => (save_at(ann, from), from, to)))
+    set_peer("smtp", :status(550))
+    add_north(ann)
+    wait(3s)
+
+    var expected = List<Text>()
+    for (id, from, to) in moves {
+      expected.push(line_for(latest_entry(ann, id), from, to))
+      move_to(ann, id, to)
+    }
+
+    retry_emails()
+    expect search_lines(since, "ann") == [expected.join("\n")]
+  })
+}
+
+// An entry may be added after each move.
+type History = [(Spot, Bool); 5]
+
+test "so it is however often the search moves among the changes" (history: History) {
+  set_time_limit(5m)
+  with_server(() => {
+    (ann, since) = (add_member("ann"), checkpoint())
+    id = save_at(ann, :home)
+    set_peer("smtp", :status(550))
+    add_north(ann)
+
+    last = history[4].0
+    var expected: List<Text> = [line_for(latest_entry(ann, id), :home, last)]
+    for (spot, is_changed) in history {
+      move_to(ann, id, spot)
+      if not is_changed { continue }
+      add_north(ann)
+      expected.push(line_for(latest_entry(ann, id), spot, last))
+    }
+
+    wait(3s)
+    retry_emails()
+    expect search_lines(since, "ann").sorted() == expected.sorted()
   })
 }
 
