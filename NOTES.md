@@ -1,6 +1,8 @@
 # Notes
 
 ## Open questions
+- **Does "- Home (unknown)" count as a line with distances?** It's taken to, since "unknown" is how an
+  email words a null distance. So after a move it's "- Home (unknown, from its earlier point)".
 - **What if I edit a search while an earlier change's alert is still on its way?** The edit is taken
   to apply only to later changes, since rules 3 and 5 could otherwise break. The earlier change is
   judged, and its email's distances are measured, by the filter and point that the search had then.
@@ -83,8 +85,10 @@ The rest:
   search. Any other account's new token ends its last one.
 - Removing a member deletes their searches and alerts. Otherwise alerts are kept for good.
 - An email goes to the address that the member has when it's sent, and names only searches that they
-  still have, by their latest names. If any of that changes during a try, the email waits five minutes
-  for another.
+  still have, by their latest names. If any of that changes during a try, or whether a search still
+  has its point, the email waits five minutes for another.
+- Two points are the same if they are once they're rounded to six places. So are longitudes 180 and
+  -180, and any two longitudes at a pole.
 - Emails may arrive out of order, so each has the time of its change, to the second.
 - The relay has five minutes for each answer and ten for its last, as SMTP allows, and a try has 15
   minutes to reach that one. So a relay that hangs can hold up other emails for as long.

@@ -85,6 +85,12 @@ fn alert_at(key: AlertKey) -> sql.Writable<Alerts, sql.Everyone> {
 
 data Waiting is Row { email: Text, searches: AsText<List<Matched>> }
 
+// Longitudes 180 and -180 are the same, and so are all longitudes at a pole.
+const has_same_point: Sql = """
+  matched.near_latitude = saved_search.near_latitude and (abs(matched.near_latitude) = 90
+    or mod(matched.near_longitude - saved_search.near_longitude, 360) = 0)
+  """
+
 // `change` is the alert's own, so the distances are the same however the entry or a search has
 // moved since.
 fn find_waiting(edit tx: Tx, key: AlertKey, change: Change) -> Waiting? {
@@ -94,8 +100,10 @@ fn find_waiting(edit tx: Tx, key: AlertKey, change: Change) -> Waiting? {
     select account.email, to_jsonb(array(
       select jsonb_build_object('name', matched.name, 'distances',
         case when matched.near_latitude is not null then
-          jsonb_build_object('before_mi', matched.before_mi, 'after_mi', matched.after_mi) end)
+          jsonb_build_object('before_mi', matched.before_mi, 'after_mi', matched.after_mi) end,
+        'has_same_point', ({has_same_point}) is true)
       from (select * from {searches}) matched
+        join {access.searches_for_job()} on saved_search.id = matched.id
       where matched.member_id = alert.member_id and matched.id = any(alert.search_ids)
       order by matched.id)) as searches
     from {alert_at(key)} join {access.accounts_for_job()} on account.id = alert.member_id

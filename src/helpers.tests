@@ -55,22 +55,23 @@ pub fn edit_search(member: TestClient, body: Str, id: Int = 1) -> Reply {
 
 // Points with the same `place` are one point, typed in different ways. The first and `beyond` are
 // equally far from (45.6, -123).
-pub table Spot | near: Str | place: Int {
-  nowhere | "null" | 0
-  home | `"CN85"` | 1
-  home_in_degrees | `"45.50, -123"` | 1
-  beyond | `"45.7,-123"` | 2
-  just_east | `"45.5,-122.999999"` | 3
-  date_line | `"0,180"` | 4
-  date_line_west | `"0,-180"` | 4
-  pole | `"90,0"` | 5
-  pole_turned | `"90,50"` | 5
-  south_pole | `"-90,0"` | 6
+pub table Spot    | near: Str            | place: Int {
+  nowhere         | "null"               | 0
+  home            | `"CN85"`             | 1
+  home_in_degrees | `"45.50, -123"`      | 1
+  beyond          | `"45.7,-123"`        | 2
+  just_east       | `"45.5,-122.999999"` | 3
+  date_line       | `"0,180"`            | 4
+  date_line_west  | `"0,-180"`           | 4
+  pole            | `"90,0"`             | 5
+  pole_turned     | `"90,50"`            | 5
+  south_pole      | `"-90,0"`            | 6
 }
 
 // The search matches every entry. Returns its id.
 pub fn save_at(member: TestClient, spot: Spot) -> Int {
-  member.post("/searches", "\{\"name\":\"Home\",\"filter\":\"true\",\"near\":{spot.near}}").int_at("id")
+  member.post("/searches", "\{\"name\":\"Home\",\"filter\":\"true\",\"near\":{spot.near}}")
+    .int_at("id")
 }
 
 pub fn move_to(member: TestClient, id: Int, spot: Spot) {

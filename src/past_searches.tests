@@ -6,8 +6,8 @@ import server/scenarios {
 }
 import server/test_db
 import ./helpers {
-  Spot, add_member, admin, distances_in, move_to, save_at, edit_search, harbor_at, save_near,
-  save_search, search_lines, send_sql, with_server,
+  Spot, add_member, admin, distances_in, move_to, save_at, edit_search, harbor, harbor_at,
+  save_near, save_search, search_lines, send_sql, with_server,
 }
 
 with scenarios
@@ -68,7 +68,8 @@ test "each change is judged by my search as it was then, however late that is" {
     finish_jobs()
     expect changes_heard(ann) == [8, 5, 4, 1]
     expect search_lines(since, "ann").sorted()
-      == ["- Home", "- Home (6.9 mi)", "- Home (6.9 mi)", "- Home (76.0 mi)"]
+      == ["- Home"]
+        + ["6.9", "6.9", "76.0"].map(miles => "- Home ({miles} mi, from its earlier point)")
   })
 }
 
@@ -86,7 +87,7 @@ test "a late or retried email has my search's new name, and the distance at whic
     set_peer("smtp", :ok)
     expect admin().post("/alerts/retry", "").int_at("retried") == if is_retried { 1 } else { 0 }
     finish_jobs()
-    expect search_lines(since, "ann") == ["- Moved (6.9 mi)"]
+    expect search_lines(since, "ann") == ["- Moved (6.9 mi, from its earlier point)"]
   })
 }
 
@@ -138,6 +139,19 @@ test "it doesn't say so of a point that's retyped or put back, or of a search th
     retry_emails()
     expect search_lines(since, "cy")
       == ["- Same (6.9 mi)\n- Back (6.9 mi)\n- Gone (6.9 mi, from its earlier point)\n- None"]
+  })
+}
+
+test "an unknown distance says so too" {
+  with_server(() => {
+    (ann, since) = (add_member("ann"), checkpoint())
+    id = save_at(ann, :home)
+    set_peer("smtp", :status(550))
+    _ = ann.post("/repeaters", harbor)
+    wait(3s)
+    move_to(ann, id, :beyond)
+    retry_emails()
+    expect search_lines(since, "ann") == ["- Home (unknown, from its earlier point)"]
   })
 }
 
@@ -211,8 +225,11 @@ test "a change at the same moment as an edit goes wholly by the old search or th
       wait(3s)
     })
 
-    // The old filter with the new point wouldn't match, nor would the new with the old.
-    expect search_lines(since, "ann") is ["- Home (6.9 mi)"] | ["- Home (76.0 mi)"]
+    // The old filter with the new point wouldn't match, nor would the new with the old. An email
+    // by the old search may go before the edit, or after it.
+    expect search_lines(since, "ann") is ["- Home (6.9 mi)"]
+      | ["- Home (6.9 mi, from its earlier point)"]
+      | ["- Home (76.0 mi)"]
   })
 }
 

@@ -13,8 +13,12 @@ pub fn subject(change: Change) -> Text {
   "Repeater {event(change)}: {callsign}{megahertz(entry.output_hz)} at {entry.location}"
 }
 
-// A search that matched, and has no `distances` if it has no point.
-pub data Matched is Json { name: Text, distances: Distances? = none }
+// A search that matched, and has no `distances` if it had no point then.
+pub data Matched is Json {
+  name: Text,
+  distances: Distances? = none,
+  has_same_point: Bool = true,  // It still has the point that those were measured from.
+}
 
 pub fn body(change: Change, searches: [Matched], hides_distances: Bool = false) -> Text {
   var text = "A repeater was {event(change)} on {time.format_http(change.made_at)}.\n\n"
@@ -30,7 +34,8 @@ pub fn body(change: Change, searches: [Matched], hides_distances: Bool = false) 
   for search in searches {
     text.add("- {search.name}")
     if not hides_distances and search.distances is some(distances) {
-      text.add(" ({how_far(change, distances)})")
+      remark = if search.has_same_point { "" } else { ", from its earlier point" }
+      text.add(" ({how_far(change, distances)}{remark})")
     }
 
     text.add("\n")

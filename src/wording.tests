@@ -68,6 +68,11 @@ test "a distance has the one before it only if an edit altered it" {
     == "12436.9 mi, was 6.9 mi"
 }
 
+test "a line whose distances are hidden doesn't mention its earlier point" {
+  moved = Matched { name: "Home", distances: Distances { after_mi: 6.9 }, has_same_point: false }
+  expect body(change_of(none, on_air), [moved], hides_distances: true).contains("\n- Home\n")
+}
+
 expect megahertz(927_012_500) == "927.0125 MHz"
 expect megahertz(5_000_000) == "5.000 MHz"
 expect megahertz(1) == "0.000001 MHz"

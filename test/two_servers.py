@@ -236,7 +236,7 @@ def an_overtaken_edit_leaves_the_distance_alone():
         assert edit.result()["near"] == "CN84"
 
     wait_until("the email", lambda: inbox)
-    assert "- Home (6.9 mi)" in inbox[0][1], inbox
+    assert "- Home (6.9 mi, from its earlier point)" in inbox[0][1], inbox
     call(token, "DELETE", path, status=204)
 
 
