@@ -1,7 +1,8 @@
 // A search that's edited between two of its pages.
 import server/scenarios { Reply, TestClient }
 import ./helpers {
-  add_member, distances_in, edit_search, harbor_at, ids_in, save_near, with_server,
+  Spot, move_to, save_at, add_member, distances_in, edit_search, harbor_at, ids_in, save_near,
+  with_server,
 }
 
 with scenarios
@@ -41,4 +42,97 @@ test "once my search has moved, a page by distance has to start again, and any o
     expect shown(page(ann, "distance_mi", again.text_at("next"))) == ([1], ["62.2"])
     expect shown(page(ann, "id", by_id)) == ([3], ["6.9"])
   })
+}
+
+const sorts: List<Text> = ["distance_mi", "-distance_mi", "mode,distance_mi,-id", "id", "-latitude"]
+
+// Going on from `first` either lists the rest from the search's present point, or is refused. It's
+// refused just if it's by distance, and `first` was measured from somewhere else.
+fn check_rest(member: TestClient, id: Int, sort: Str, first: Reply, from: Spot, now: Spot) {
+  rest = page(member, sort, first.text_at("next"), id)
+  if sort.contains("distance_mi") and now == :nowhere {
+    expect rest.status() == 400 and rest.text_at("field") == "distance_mi"
+  } else if sort.contains("distance_mi") and from.place != now.place {
+    expect (sort, from, now, says_to_start_again(rest)) == (sort, from, now, true)
+  } else {
+    expect ids_in(first) + ids_in(rest)
+      == ids_in(member.get("/searches/{id}/repeaters?sort={sort}"))
+  }
+}
+
+test "wherever a search moves from and to, no page skips or repeats an entry" {
+  set_time_limit(2m)
+  sort = each(sorts)
+  with_server(() => {
+    ann = add_member("ann")
+    add_entries(ann)
+    id = save_at(ann, :home)
+    for from in Spot.all.filter(spot => spot != :nowhere) {
+      for to in Spot.all {
+        move_to(ann, id, from)
+        first = page(ann, sort)
+        move_to(ann, id, to)
+        check_rest(ann, id, sort, first, from, to)
+      }
+    }
+  })
+}
+
+type Meanwhile = rename | new_filter | move(Spot)
+
+// A point that has moved and come back may have either answer, so that isn't judged.
+test "nor does it after any edits" (edits: [Meanwhile; 4]) {
+  set_time_limit(5m)
+  with_server(() => {
+    ann = add_member("ann")
+    add_entries(ann)
+    id = save_at(ann, :home)
+    firsts = sorts.map(sort => page(ann, sort))
+
+    var now = Spot.home, has_moved = false
+    for at, meanwhile in edits {
+      match meanwhile {
+        :rename => expect edit_search(ann, "\{\"name\":\"Name {at}\"}").status() == 200
+        :new_filter => expect edit_search(ann, "\{\"filter\":\"id > -{at}\"}").status() == 200
+        :move(spot) => {
+          move_to(ann, id, spot)
+          now = spot
+        }
+      }
+
+      if now.place != Spot.home.place { has_moved = true } else if has_moved { continue }
+      for which, sort in sorts { check_rest(ann, id, sort, firsts[which], :home, now) }
+    }
+  })
+}
+
+test "a page by distance can't go on from another list's, which had another point" {
+  with_server(() => {
+    ann = add_member("ann")
+    add_entries(ann)
+    for near in ["CN85", "CN84"] { _ = save_near(ann, near, "true") }
+    for other in [
+      page(ann, "distance_mi", id: 2),
+      ann.get("/repeaters?near=CN84&sort=distance_mi&limit=2"),
+    ] {
+      expect says_to_start_again(page(ann, "distance_mi", other.text_at("next")))
+    }
+  })
+}
+
+// The entries are on the meridian between these points, so each is equally far from both.
+test "a `next`, and its refusal, are the same for two points that list the same pages" {
+  var seen = Set<List<Text>>()
+  for near in ["45.5,-122.5", "45.5,-123.5"] {
+    with_server(() => {
+      ann = add_member("ann")
+      add_entries(ann)
+      _ = save_near(ann, near, "true")
+      nexts = sorts.map(sort => page(ann, sort).text_at("next"))
+      _ = edit_search(ann, `{"near":"CN84"}`)
+      seen.add(nexts + [page(ann, sorts[0], nexts[0]).body])
+    })
+  }
+
+  expect seen.size == 1
 }
