@@ -25,7 +25,8 @@
 8. A search matches the same entries whether I run it or it's tested for an alert.
 9. Every entry and search that an earlier release stored can still be read.
 10. No write leaves an entry's output or input below 28,000,000 Hz, even for a split.
-11. Neither my search's point nor a distance from it reaches another member or the log.
+11. Neither my search's point nor a distance from it reaches another member or the log. No `next` or
+    error gives away the point.
 12. An entry has the same distance in my list as in my alerts, so it matches both or neither, even at
     the very edge of my range.
 13. A stored entry has both coordinates or neither.
@@ -34,6 +35,7 @@
 16. If two edits of different fields of my search are accepted at the same moment, both take effect.
 17. A retry succeeds however many alerts have failed, while edits go on, and takes each once at most.
     If it's cut short, asking again takes what's left.
+18. My search's list by distance never goes on from a page that was measured from another point.
 
 ## Other rules
 The owner has settled these:
@@ -67,6 +69,9 @@ The rest:
 - A number in a `near` may have a plus sign, leading zeros or an exponent. It may only have ordinary
   spaces around it, and a locator may have none.
 - A `near` in the query of `GET /searches/:id/repeaters` is ignored.
+- A saved search's list by distance also has to start again if its point has moved and come back, or
+  if the `after` came from another list or an earlier release. That 400's `code` is `point_moved`.
+  Once the point has been removed, the 400 says instead that `distance_mi` needs one.
 - An email about a new entry has no "was" in its distances. `GET /alerts` shows no distances.
 - With `SMTP=log`, an email is printed without its distances, because of rule 11.
 - Apart from what README.md says that they ignore, sorts follow the database's collation.

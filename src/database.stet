@@ -147,5 +147,9 @@ pub Migrations is db.Schema {
             on delete cascade)
         """,
     ),
+    db.step(
+      "add_saved_search_moves",
+      "alter table saved_search add column moves bigint not null default 0",
+    ),
   ]
 }

@@ -85,7 +85,7 @@ fn alert_at(key: AlertKey) -> sql.Writable<Alerts, sql.Everyone> {
 
 data Waiting is Row { email: Text, searches: AsText<List<Matched>> }
 
-// Longitudes 180 and -180 are the same, and so are all longitudes at a pole.
+// This is `point.is_same` in SQL, for a search that had a point.
 const has_same_point: Sql = """
   matched.near_latitude = saved_search.near_latitude and (abs(matched.near_latitude) = 90
     or mod(matched.near_longitude - saved_search.near_longitude, 360) = 0)

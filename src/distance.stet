@@ -2,6 +2,7 @@
 //
 // The database works that out, by one formula for lists and alerts alike. A second copy of it could
 // round the other way at the very edge of someone's range.
+import filters
 import format { Flat }
 import json { Json }
 import sql { Row }
@@ -15,6 +16,8 @@ pub type Miles = Decimal(1)
 
 // What a filter or a sort calls it.
 pub const name: Literal = "distance_mi"
+
+pub fn is_named_in(sort: [filters.Sort]) -> Bool { sort.any(key => key.path == [name]) }
 
 // The haversine formula, from (near_latitude, near_longitude) to (latitude, longitude) on a sphere
 // of radius 3958.8 miles. `least` keeps a rounding error out of `asin`, and would skip a null.

@@ -5,6 +5,16 @@ import ./degrees { Degrees, Latitude, Longitude }
 
 pub data Point { latitude: Latitude, longitude: Longitude }
 
+// Longitudes 180 and -180 are the same, and so are all longitudes at a pole. delivery.stet has this
+// in SQL.
+pub fn is_same(first: Point?, second: Point?) -> Bool {
+  (some(a), some(b)) = (first, second) else return first == second
+  a.latitude == b.latitude
+    and (a.longitude == b.longitude
+      or a.latitude.abs() == 90
+      or (a.longitude.abs() == 180 and b.longitude.abs() == 180))
+}
+
 // A saved search's point, if it has one. Its list and its alerts are both measured from this.
 pub data StoredPoint is sql.Row { near_latitude: Latitude?, near_longitude: Longitude? }
 

@@ -31,7 +31,8 @@ const max_per_member = 100
 data SavedSearch is Row { id: Id<Searches>, name: Text, filter: Text, near: Near? }
 SavedSearch is Json { writes_null = true }
 
-data StoredSearch is Row { saved: SavedSearch, origin: StoredPoint }
+// `moves` counts the edits that have changed its point.
+data StoredSearch is Row { saved: SavedSearch, origin: StoredPoint, moves: Int }
 
 fn list(member: SignedIn<Text>, paging: owned.Wanted<100>) -> Page<SavedSearch> {
   db.page<SavedSearch>(access.own_searches(member), "id", paging.page())
@@ -71,7 +72,7 @@ fn save(member: SignedIn<Text>, edit tx: Tx, new: NewSearch) -> Created<SavedSea
 
   id = Id<Searches>(db_group.next_id(edit tx, "saved_search (id)"))
   saved = SavedSearch { id, name: new.name, filter: new.filter, near: new.near }
-  tx.insert(searches, StoredSearch { saved, origin: StoredPoint.of(origin) })
+  tx.insert(searches, StoredSearch { saved, origin: StoredPoint.of(origin), moves: 0 })
   Created(saved)
 }
 
@@ -133,6 +134,13 @@ fn edited(member: SignedIn<Text>, before: StoredSearch, given: Edit) -> StoredSe
         and result.origin.point() == before.origin.point())
   }
 
+  // The count of moves never comes back to an earlier one, and stays just if the point does.
+  claim if succeeds {
+    result.moves >= before.moves
+      and (result.moves == before.moves)
+        == point.is_same(result.origin.point(), before.origin.point())
+  }
+
   // An old filter never stops a rename, and its impossible values don't stop a move.
   claim if given.filter is none and given.near is none { succeeds }
   claim if given.filter is none { search.parse_new never called }
@@ -146,14 +154,27 @@ fn edited(member: SignedIn<Text>, before: StoredSearch, given: Edit) -> StoredSe
     _ = search.parse(saved.filter, origin)
   }
 
-  StoredSearch { saved, origin: StoredPoint.of(origin) }
+  moves = before.moves + if point.is_same(origin, before.origin.point()) { 0 } else { 1 }
+  StoredSearch { saved, origin: StoredPoint.of(origin), moves }
 }
 
 // `tx.save` refuses a Confidential column, so `near` is left out of this, and written by itself.
-data WithoutNear is Row { id: Id<Searches>, name: Text, filter: Text, origin: StoredPoint }
+data WithoutNear is Row {
+  id: Id<Searches>,
+  name: Text,
+  filter: Text,
+  origin: StoredPoint,
+  moves: Int,
+}
 
 fn StoredSearch.without_near(self) -> WithoutNear {
-  WithoutNear { id: @saved.id, name: @saved.name, filter: @saved.filter, origin: @origin }
+  WithoutNear {
+    id: @saved.id,
+    name: @saved.name,
+    filter: @saved.filter,
+    origin: @origin,
+    moves: @moves,
+  }
 }
 
 spec fn is_row_of(columns: WithoutNear, stored: StoredSearch) -> Bool {
@@ -161,6 +182,7 @@ spec fn is_row_of(columns: WithoutNear, stored: StoredSearch) -> Bool {
     and columns.name == stored.saved.name
     and columns.filter == stored.saved.filter
     and columns.origin == stored.origin
+    and columns.moves == stored.moves
 }
 
 // `before` is the search as this transaction read it.
@@ -205,6 +227,26 @@ fn run(
 ) -> Page<Listed> {
   stored = error.found(tx.find<StoredSearch>(access.own_searches(member), id))
   parsed = search.parse(stored.saved.filter, stored.origin.point())
-  query = parsed.query(access.repeaters(member), filters.parse_sort(order.sort))
-  parsed.listed(query.page_in<Measured>(edit tx, paging.page()))
+  sort = filters.parse_sort(order.sort)
+  query = parsed.query(access.repeaters(member), sort)
+
+  // A place in a list by distance only holds for one point. So its `next` says which of the
+  // search's points that was, by number, since even a hash of the point would give it away.
+  prefix = if distance.is_named_in(sort) { "{id}.{stored.moves}." } else { "" }
+  var wanted = paging.page()
+  if wanted.after is some(after) {
+    wanted.after = copy (after.strip_prefix(prefix) else fail moved())
+  }
+
+  var found = query.page_in<Measured>(edit tx, wanted)
+  found.next = found.next.map(next => prefix + next)
+  parsed.listed(found)
+}
+
+fn moved() -> error.Error {
+  refusal = error.bad_request(
+    "isn't from a page that was measured from this search's present point, so start again",
+    code: "point_moved",
+  )
+  error.with_field(refusal, "after")
 }

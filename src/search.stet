@@ -97,9 +97,7 @@ pub fn Search.matches(self, entry: Record, miles: Miles? = none) -> Bool {
 
 // Fails with 400 if the search compares values of different kinds, or is too large to run.
 pub fn Search.query(self, rows: sql.Rows<Repeaters>, sort: [filters.Sort] = []) -> db_query.Query {
-  if @point is none and sort.any(key => key.path == [distance.name]) {
-    fail unknown_field(distance.name)
-  }
+  if @point is none and distance.is_named_in(sort) { fail unknown_field(distance.name) }
 
   db_query.build("repeaters", @filter, sort, _ => {
     db_query.table(
