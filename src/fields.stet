@@ -169,10 +169,15 @@ spec fn has_int(record: filters.Record, name: Str, value: Int) -> Bool {
 
 spec fn has_text(record: filters.Record, name: Str, value: Str?) -> Bool {
   match value {
-    some(text) => record.get(name) is some(:text(found))
-      and found == respelled(text).trim_chars(" ").lower_ascii()
+    some(text) => record.get(name) is some(:text(found)) and found == bare(respelled(text))
     none => record.get(name) is some(:null)
   }
+}
+
+spec fn bare(text: Str) -> Text {
+  opaque
+
+  text.trim_chars(" ").lower_ascii()
 }
 
 pub fn record_of(entry: Repeater) -> filters.Record {
