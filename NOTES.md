@@ -3,12 +3,9 @@
 ## Open questions
 - **Does "- Home (unknown)" count as a line with distances?** It's taken to, since "unknown" is how an
   email words a null distance. So after a move it's "- Home (unknown, from its earlier point)".
-- **What if I edit a search while an earlier change's alert is still on its way?** The edit is taken
-  to apply only to later changes, since rules 3 and 5 could otherwise break. The earlier change is
-  judged, and its email's distances are measured, by the filter and point that the search had then.
-  The email has the search's new name.
-- **May a point that I've replaced or removed stay in the database?** Those alerts need it, so it's
-  kept until I delete the search. No route shows it.
+- **May a `next` still have a distance in it?** One from a list that's sorted by distance has its last
+  entry's, as it always has, and a few of those would locate the point. That's taken to be allowed,
+  since only I and a trusted proxy see it. Nothing else in a `next` comes from the point.
 
 ## What must always hold
 1. An entry's input frequency is its output frequency plus its offset.
@@ -30,7 +27,7 @@
 12. An entry has the same distance in my list as in my alerts, so it matches both or neither, even at
     the very edge of my range.
 13. A stored entry has both coordinates or neither.
-14. Only I can edit my search. Not even staff can.
+14. My search can only be edited with my own account's token.
 15. A refused edit leaves my search exactly as it was.
 16. If two edits of different fields of my search are accepted at the same moment, both take effect.
 17. A retry succeeds however many alerts have failed, while edits go on, and takes each once at most.
@@ -49,17 +46,23 @@ The owner has settled these:
 - Search ids may have gaps, which show how many searches the others save.
 - Staff are trusted with addresses, points and tokens, so rules 7 and 11 don't bind them. Removing one
   of them doesn't end the tokens that they made for other accounts.
+- Staff can edit a member's search by making a token for that member.
+- Whoever runs a proxy is trusted as staff are.
 - An empty `near`, as in `GET /repeaters?near=`, gets 400, though an empty `filter` or `sort` there
   counts as left out.
 - A change whose alerts are still being worked out during an upgrade is judged by the new release.
   One that has been judged is never judged again.
+- An edit of a search applies only to later changes. A replaced point may be stored until its search
+  is deleted, though no route shows it.
+- A refusal that may be the relay's limit or setting, such as "554 5.7.1", leaves the alert `waiting`.
+- `offset_hz = -600` is saved, though it matches no standard offset.
+- An entry that an earlier release stored below 28,000,000 Hz stays until an edit brings it into range.
+  Any other edit of it gets 422, even taking it off the air, unless it changes nothing.
 
 The rest:
 - An entry is never deleted. Taking it off the air is an edit of its status.
 - Two entries may have the same frequency and location.
 - A split may lie outside every band, up to 3 THz.
-- An entry that an earlier release stored below 28,000,000 Hz stays until an edit brings it into range.
-  Any other edit of it gets 422, unless it changes nothing.
 - An entry may be marked split though its offset is the standard one.
 - A tone, a location, a county or a search's name is one line of up to 200 characters.
 - An edit that changes nothing alerts nobody, nor does one whose coordinates round to what's stored.
@@ -98,8 +101,8 @@ The rest:
 - The relay has five minutes for each answer and ten for its last, as SMTP allows, and a try has 15
   minutes to reach that one. So a relay that hangs can hold up other emails for as long.
 - An alert's `delivery` is `waiting` until it's `sent` or `unconfirmed`. It's `canceled` if all the
-  searches that matched were deleted first. It's `failed` if the relay refused the email, or was
-  still not taking it a week after the change.
+  searches that matched were deleted first. It's `failed` if the relay refused the email for good, as
+  with "550 5.1.1", or was still not taking it a week after the change.
 - A retried alert's week still counts from its change. A retry takes those whose week hadn't ended
   when it began, at about 5,000 a second. Their emails start before it has answered.
 - Retries that overlap share the alerts, and each counts those that it took. One that's asked again
