@@ -53,6 +53,23 @@ test "staff can't give themselves a token for the admin" {
   })
 }
 
+test "each request for a token makes a new one, which outlasts the staff who made it" {
+  with_server(() => {
+    ann = add_member("ann")
+    sam = add_member("sam", role: "staff").with_header("idempotency-key", "k")
+    tokens = List.filled_by(2, _ => sam.post("/accounts/2/token", "").text_at("token"))
+    expect tokens[0] != tokens[1]
+
+    expect admin().delete("/accounts/3").status() == 204
+    expect ann.get("/searches").status() == 401
+    expect tokens.map(token => with_token("ann", token).get("/searches").status()) == [401, 200]
+
+    expect admin().post("/accounts/3/token", "").status() == 404
+    expect admin().put("/accounts/3/email", `{"email":"sam@example.org"}`).status() == 404
+    expect admin().delete("/accounts/3").status() == 404
+  })
+}
+
 test "an upgrade ends a token that was stored for the admin, and the database takes no other" {
   steps = Migrations.steps
   settings: [Str] = ["ADMIN_TOKEN={admin_token}", "MAIL_FROM=alerts@example.com", "SMTP=log"]

@@ -4,8 +4,8 @@ import server/scenarios {
 }
 import server/test_db
 import ./helpers {
-  add_member, admin, harbor, harbor_at, mount_tom, save_near, save_search, send_sql, with_relay,
-  with_server,
+  add_member, admin, harbor, harbor_at, mount_tom, save_near, save_search, search_lines, send_sql,
+  with_relay, with_server,
 }
 
 with scenarios
@@ -44,6 +44,21 @@ test "a member gets one email when an entry is added, changed or taken off the a
         .filter(line => line.starts_with("- "))
       == ["- DMR", "- By the sea"]
     expect ann.get("/alerts").text_at("items.0.delivery") == "sent"
+  })
+}
+
+test "two members who share an address each get their own email" {
+  with_server(() => {
+    (ann, bob, since) = (add_member("ann"), add_member("bob"), checkpoint())
+    for id in [2, 3] {
+      expect admin().put("/accounts/{id}/email", `{"email":"family@example.com"}`).status() == 204
+    }
+
+    _ = save_search(ann, "true", "Hers")
+    _ = save_search(bob, "true", "His")
+    _ = bob.post("/repeaters", harbor)
+    wait(3s)
+    expect search_lines(since, "family").sorted() == ["- Hers", "- His"]
   })
 }
 
@@ -167,6 +182,21 @@ test "an email that's deferred after the relay has read all of it is offered aga
       expect ends_as(ann, delivery)
       move_clock(5m)
     }
+  })
+}
+
+test "an email that's refused as spam is still waiting, so a retry has nothing to take" {
+  with_relay("127.0.0.1:2525", is_local: true, () => {
+    ann = add_member("ann")
+    _ = save_search(ann, "true")
+    _ = ann.post("/repeaters", harbor)
+    accept_recipient()
+    expect read_email().ends_with("\r\n.\r\n")
+    say(["554 5.7.1 spam"])
+    close("relay")
+    wait(30s)
+    expect ann.get("/alerts").text_at("items.0.delivery") == "waiting"
+    expect admin().post("/alerts/retry", "").body == `{"retried":0}`
   })
 }
 

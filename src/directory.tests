@@ -163,6 +163,23 @@ test "a low frequency that's wrong in another way too keeps that status and code
   })
 }
 
+test "half of a position is only the refusal if the frequencies are right" {
+  with_server(() => {
+    ann = add_member("ann")
+    hertz = "The output or the input is below 28000000, and frequencies are in hertz."
+    for (body, code, is_about_hertz) in [
+      (split_entry(27_999_999, 1), "frequency_too_low", true),
+      (harbor.replace("442100000", "442100"), "no_segment", true),
+      (harbor.replace("5000000", "600000"), "nonstandard_offset", false),
+      (copy harbor, "incomplete_position", false),
+    ] {
+      reply = ann.post("/repeaters", body.replace("}", `,"latitude":45}`))
+      expect (reply.status(), reply.text_at("code")) == (422, code)
+      expect reply.contains(hertz) == is_about_hertz
+    }
+  })
+}
+
 test "an entry that was stored below 28 MHz can be read, and an edit has to bring it into range" {
   with_server(() => {
     (ann, since) = (add_member("ann"), checkpoint())

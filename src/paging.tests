@@ -44,6 +44,26 @@ test "once my search has moved, a page by distance has to start again, and any o
   })
 }
 
+test "retyping my point isn't a move, and moving it back doesn't undo one" {
+  with_server(() => {
+    ann = add_member("ann")
+    add_entries(ann)
+    _ = save_near(ann, "+045.5, -1.23e2", "true")
+    first = page(ann, "distance_mi")
+    expect shown(first) == ([1, 2], ["6.9", "13.8"])
+    next = first.text_at("next")
+
+    expect edit_search(ann, `{"near":"CN85"}`).status() == 200
+    expect shown(page(ann, "distance_mi", next)) == ([3], ["62.2"])
+
+    for body in [`{"near":"CN84"}`, `{"near":"CN85"}`] {
+      expect edit_search(ann, body).status() == 200
+      refused = page(ann, "distance_mi", next)
+      expect refused.status() == 400 and refused.text_at("code") == "point_moved"
+    }
+  })
+}
+
 const sorts: List<Text> = ["distance_mi", "-distance_mi", "mode,distance_mi,-id", "id", "-latitude"]
 
 // Going on from `first` either lists the rest from the search's present point, or is refused. It's

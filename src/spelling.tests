@@ -130,6 +130,15 @@ test "a search's own text may be typed in any of those ways" {
   })
 }
 
+test "a no-break space only counts as a space inside a search's quotes" {
+  with_server(() => {
+    ann = add_member("ann")
+    refused = save_search(ann, "county\u{a0}= \"North\"")
+    expect refused.status() == 400 and refused.text_at("code") == "unknown_field"
+    expect save_search(ann, "county = \"North\u{a0}\"").status() == 201
+  })
+}
+
 test "look-alikes that were stored before are listed and sorted, but only alert once they're edited" {
   with_server(() => {
     (ann, since) = (add_member("ann"), checkpoint())
