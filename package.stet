@@ -9,7 +9,9 @@ limits src/main.stet
   // One file says which rows a statement can reach. Plain SQL can reach any (stet doc POSTGRES).
   only src/access may use server/tables
   only src/edits may use src/access.editable_repeaters
-  only src/fan_out, src/delivery may use src/access.searches_for_job, src/access.alerts_for_job
+  only src/fan_out, src/stored_alerts may use src/access.alerts_for_job
+  only src/delivery may use src/stored_alerts.alert_at, src/stored_alerts.take_step
+  only src/fan_out, src/delivery may use src/access.searches_for_job
   only src/fan_out, src/delivery may use src/access.past_searches_for_job
   only src/delivery may use src/access.accounts_for_job, server/mail
   nobody may use db.unchecked

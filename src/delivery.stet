@@ -1,24 +1,23 @@
-// The background job that emails an alert, at most once, and the retry of those that failed.
-// progress.stet says how.
+// The background job that emails an alert, at most once. progress.stet says how.
 import codec
-import json { AsText, Json }
+import json { AsText }
 import settings
 import smtp
-import sql { Everyone, Row }
+import sql { Row }
 import server/config
 import server/db { Db, Tx }
-import server/http { Staff }
 import server/jobs
 import server/jobs_sql { Queue }
 import server/mail
-import server/row
-import ./access { Alerts }
+import ./access
 import ./changes { Change }
 import ./distance
 import ./progress { Delivery, Progress, Step }
+import ./stored_alerts { AlertKey, alert_at, take_step }
 import ./wording { Matched }
 
-const give_up_after = 7 * 24h
+// This counts from the alert's change.
+pub const give_up_after = 7 * 24h
 
 // The wait after a relay has been given a whole email, and hasn't taken it.
 const wait_after_deferral = 5m
@@ -40,10 +39,6 @@ pub fn Mailer.from_settings() -> Mailer {
   if settings.has("SMTP_LOGIN") { relay = relay.with_login_from_env("SMTP_LOGIN") }
   Mailer { relay, sender, is_log: settings.text("SMTP") == "log" }
 }
-
-data AlertKey { member_id: Int, change_id: Int }
-AlertKey is Json { is_saved = true }
-AlertKey is Row
 
 fn describe(key: AlertKey) -> LogLine {
   "the email to member {key.member_id} about change {key.change_id}"
@@ -78,10 +73,6 @@ pub fn run(mailer: Mailer) {
 }
 
 fn new_mark() -> Text { codec.hex(Random.bytes(16)) }
-
-fn alert_at(key: AlertKey) -> sql.Writable<Alerts, sql.Everyone> {
-  access.alerts_for_job().where("member_id = {key.member_id} and change_id = {key.change_id}")
-}
 
 data Waiting is Row { email: Text, searches: AsText<List<Matched>> }
 
@@ -248,93 +239,4 @@ fn log_if_undelivered(edit tx: Tx, key: AlertKey) {
       tx.log_after_commit("{describe(key)} is unconfirmed, and may not have been sent")
     else => {}
   }
-}
-
-data StoredAlert { member_id: Int, change_id: Int, progress: Progress }
-StoredAlert is Row { keyed_by = ["member_id", "change_id"] }
-
-// Returns whether the step changed the alert. It can't if its member has been removed.
-fn take_step(edit tx: Tx, key: AlertKey, step: Step) -> Bool {
-  claim before Tx.save<Alerts, Everyone, StoredAlert>(_, _, was, now) {
-    last Tx.one<StoredAlert> returned some(read)
-      and was == read
-      and now == StoredAlert { ..was, progress: was.progress.after(step) }
-  }
-
-  claim if succeeds {
-    result == any Tx.save<Alerts, Everyone, StoredAlert>(_, _, was, now) returned _ { was != now }
-  }
-
-  claim never uses Db.write except [Tx.save]
-
-  was = tx.one<StoredAlert>("select * from {alert_at(key)}") else return false
-  now = StoredAlert { ..was, progress: was.progress.after(step) }
-  tx.save(access.alerts_for_job(), was, now)
-  now != was
-}
-
-// A transaction that takes long keeps conflicting with other writes, and is never saved.
-const retries_per_transaction = 100
-
-// A week's alerts may be too many to hold at once.
-const keys_per_read = 10_000
-
-// Puts each failed alert whose change is under a week old back to waiting. Returns their number.
-//
-// It goes through them once, in order, so it doesn't take one again that's refused meanwhile. If
-// it's cut short, those that it hasn't reached are still failed.
-pub fn retry_failed(staff: Staff<Text>) -> Int {
-  claim never uses Db.write except [retry_batch]
-
-  oldest = row.required(db.one<Moment>("select now() - {give_up_after}"))
-  failed = access.alerts_for_staff(staff).where("""
-    delivery = 'failed' and change_id in (
-      select repeater_change.id from {access.changes()} where repeater_change.made_at > {oldest})
-    """)
-
-  var count = 0, last = AlertKey { member_id: 0, change_id: 0 }
-  loop {
-    keys = db.all<AlertKey>("""
-      select member_id, change_id from {failed}
-      where (member_id, change_id) > ({last.member_id}, {last.change_id})
-      order by member_id, change_id limit {keys_per_read}
-      """)
-    last = keys.last() else return count
-    for batch in keys.chunks(retries_per_transaction) {
-      count += db.transaction(tx => retry_batch(edit tx, staff, batch))
-    }
-  }
-}
-
-// Returns how many of them were still failed, since another retry may have got there first.
-fn retry_batch(edit tx: Tx, staff: Staff<Text>, keys: [AlertKey]) -> Int {
-  claim never uses Db.write except [retry]
-
-  (member_ids, change_ids) = (keys.map(key => key.member_id), keys.map(key => key.change_id))
-  alerts = tx.all<StoredAlert>("""
-    select * from {access.alerts_for_staff(staff)}
-    where delivery = 'failed' and (member_id, change_id) in (
-      select * from unnest({member_ids}::int8[], {change_ids}::int8[]))
-    order by member_id, change_id
-    """)
-  for alert in alerts { retry(edit tx, staff, alert) }
-  alerts.size
-}
-
-// `alert` is as this transaction read it.
-fn retry(edit tx: Tx, staff: Staff<Text>, alert: StoredAlert) {
-  claim before Tx.save<Alerts, Everyone, StoredAlert>(_, _, was, now) {
-    was == alert and now == StoredAlert { ..alert, progress: alert.progress.after(:retry) }
-  }
-
-  claim if succeeds {
-    Tx.save<Alerts, Everyone, StoredAlert> called
-      and start(_, alert.member_id, alert.change_id) called
-  }
-
-  claim never uses Db.write except [Tx.save]
-
-  retried = StoredAlert { ..alert, progress: alert.progress.after(:retry) }
-  tx.save(access.alerts_for_staff(staff), alert, retried)
-  start(edit tx, alert.member_id, alert.change_id)
 }

@@ -21,8 +21,10 @@ import ./directory
 import ./edits
 import ./fan_out
 import ./past_searches
+import ./retry
 import ./saved_searches
 import ./search
+import ./stored_alerts
 
 // Every route and job writes entries through these two, which only take one that fits the band
 // plan.
@@ -59,8 +61,8 @@ claim never uses search.parse except [
 
 // Only a try of the email job sends mail. Only that and a retry by staff move an alert on.
 claim never uses mail.try_send_smtp_if except [delivery.send]
-claim never uses delivery.take_step except [delivery.send, delivery.save]
-claim never uses access.alerts_for_staff except [delivery.retry_failed]
+claim never uses stored_alerts.take_step except [delivery.send, delivery.save]
+claim never uses access.alerts_for_staff except [retry.retry_failed]
 
 // Apart from these, a statement only reaches the searches, alerts and account of whoever is signed
 // in. `column` only tells the library which column has a table's ids.
@@ -89,6 +91,7 @@ fn add_routes(edit router: http.Router<Text>, mailer: Mailer) {
   directory.add_routes(edit router)
   saved_searches.add_routes(edit router)
   alerts.add_routes(edit router)
+  retry.add_routes(edit router)
   router.background(fan_out.run)
   router.background(() => delivery.run(mailer))
   router.health("/healthz", () => true)
