@@ -10,8 +10,12 @@ limits src/main.stet
   only src/access may use server/tables
   only src/edits may use src/access.editable_repeaters
   only src/fan_out, src/stored_alerts may use src/access.alerts_for_job
-  only src/delivery may use src/stored_alerts.alert_at, src/stored_alerts.take_step
-  only src/fan_out, src/delivery may use src/access.searches_for_job
-  only src/fan_out, src/delivery may use src/access.past_searches_for_job
-  only src/delivery may use src/access.accounts_for_job, server/mail
+  only src/delivery, src/drafts may use src/stored_alerts.alert_at
+  only src/delivery may use src/stored_alerts.take_step, src/drafts.find
+  only src/fan_out, src/drafts may use src/access.searches_for_job, src/access.past_searches_for_job
+  only src/drafts may use src/access.accounts_for_job
   nobody may use db.unchecked
+
+  // One file sends mail. The other only sets up the relay.
+  only src/delivery, src/mailer may use server/mail
+  only src/delivery may use server/mail except mail.relay, mail.relay_plain, mail.Relay.with_login_from_env

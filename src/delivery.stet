@@ -1,20 +1,16 @@
 // The background job that emails an alert, at most once. progress.stet says how.
 import codec
-import json { AsText }
-import settings
 import smtp
-import sql { Row }
-import server/config
 import server/db { Db, Tx }
 import server/jobs
 import server/jobs_sql { Queue }
 import server/mail
-import ./access
 import ./changes { Change }
-import ./distance
-import ./progress { Delivery, Progress, Step }
+import ./drafts { Draft }
+import ./mailer { Mailer }
+import ./progress { Delivery, Step }
 import ./stored_alerts { AlertKey, alert_at, take_step }
-import ./wording { Matched }
+import ./wording
 
 // This counts from the alert's change.
 pub const give_up_after = 7 * 24h
@@ -24,21 +20,6 @@ const wait_after_deferral = 5m
 
 // These are SMTP's own. A try's default is 20 s for an answer, which a slow relay would never meet.
 const smtp_time_limits = mail.Options {}
-
-pub type Mailer {
-  relay: mail.Relay,
-  sender: smtp.Address,
-  is_log: Bool,  // Emails are then printed to the log, which a distance mustn't reach.
-}
-
-pub fn Mailer.from_settings() -> Mailer {
-  sender = settings.parsed("MAIL_FROM", smtp.Address.parse, "an email address")
-    else fail config.invalid("MAIL_FROM", "it isn't set")
-  is_local = settings.bool("SMTP_LOCAL") else false  // Only a relay on this machine may skip TLS.
-  var relay = if is_local { mail.relay_plain("SMTP") } else { mail.relay("SMTP") }
-  if settings.has("SMTP_LOGIN") { relay = relay.with_login_from_env("SMTP_LOGIN") }
-  Mailer { relay, sender, is_log: settings.text("SMTP") == "log" }
-}
 
 fn describe(key: AlertKey) -> LogLine {
   "the email to member {key.member_id} about change {key.change_id}"
@@ -74,41 +55,13 @@ pub fn run(mailer: Mailer) {
 
 fn new_mark() -> Text { codec.hex(Random.bytes(16)) }
 
-data Waiting is Row { email: Text, searches: AsText<List<Matched>> }
-
-// This is `point.is_same` in SQL, for a search that had a point.
-const has_same_point: Sql = """
-  matched.near_latitude = saved_search.near_latitude and (abs(matched.near_latitude) = 90
-    or mod(matched.near_longitude - saved_search.near_longitude, 360) = 0)
-  """
-
-// `change` is the alert's own, so the distances are the same however the entry or a search has
-// moved since.
-fn find_waiting(edit tx: Tx, key: AlertKey, change: Change) -> Waiting? {
-  searches =
-    distance.from_searches(access.searches_for_job(), access.past_searches_for_job(), change)
-  tx.one<Waiting>("""
-    select account.email, to_jsonb(array(
-      select jsonb_build_object('name', matched.name, 'distances',
-        case when matched.near_latitude is not null then
-          jsonb_build_object('before_mi', matched.before_mi, 'after_mi', matched.after_mi) end,
-        'has_same_point', ({has_same_point}) is true)
-      from (select * from {searches}) matched
-        join {access.searches_for_job()} on saved_search.id = matched.id
-      where matched.member_id = alert.member_id and matched.id = any(alert.search_ids)
-      order by matched.id)) as searches
-    from {alert_at(key)} join {access.accounts_for_job()} on account.id = alert.member_id
-    where alert.delivery = 'waiting' and account.email is not null
-    """)
-}
-
-spec fn is_email_for(email: smtp.Mail, waiting: Waiting, change: Change, is_log: Bool) -> Bool {
+spec fn is_email_for(email: smtp.Mail, draft: Draft, change: Change, is_log: Bool) -> Bool {
   email.to is [only]
-    and smtp.Address.parse_international(waiting.email) == only.address
+    and smtp.Address.parse_international(draft.email) == only.address
     and email.cc.is_empty()
     and email.bcc.is_empty()
     and wording.subject(change) returned email.subject
-    and wording.body(change, waiting.searches.value, is_log) returned email.text
+    and wording.body(change, draft.searches.value, is_log) returned email.text
 }
 
 // One try. It returns the step that's left to be saved, if any.
@@ -116,11 +69,11 @@ fn send(mailer: Mailer, key: AlertKey, mark: Text) -> Step? {
   // It offers one email, to this alert's member alone, about this change and their own searches.
   claim mail.try_send_smtp_if.calls.size <= 1
   claim before mail.try_send_smtp_if(_, _, email, _, _, _) {
-    any find_waiting(_, asked, measured) returned found {
-      asked == key and found is some(waiting) and any changes.get(id) returned change {
+    any drafts.find(_, asked, measured) returned found {
+      asked == key and found is some(draft) and any changes.get(id) returned change {
         id == key.change_id
           and measured == change
-          and is_email_for(email, waiting, change, mailer.is_log)
+          and is_email_for(email, draft, change, mailer.is_log)
       }
     }
   }
@@ -142,11 +95,11 @@ fn send(mailer: Mailer, key: AlertKey, mark: Text) -> Step? {
 
   // The job only ends with nothing to save if no email is owed, or if the relay may have taken it.
   claim if succeeds and result is none {
-    find_waiting returned none or mail.try_send_smtp_if returned :outcome_unknown(_)
+    drafts.find returned none or mail.try_send_smtp_if returned :outcome_unknown(_)
   }
 
   claim if succeeds and result is some(:end(:canceled, _)) {
-    any find_waiting returned found { found is some(waiting) and waiting.searches.value.is_empty() }
+    any drafts.find returned found { found is some(draft) and draft.searches.value.is_empty() }
   }
 
   // It only gives up on an address that's unusable, on a refusal, or after a week.
@@ -160,15 +113,15 @@ fn send(mailer: Mailer, key: AlertKey, mark: Text) -> Step? {
   }
 
   change = changes.get(key.change_id)
-  waiting = try db.snapshot(tx => find_waiting(edit tx, key, change))
-  if waiting.searches.value.is_empty() { return :end(:canceled, mark: none) }
+  draft = try db.snapshot(tx => drafts.find(edit tx, key, change))
+  if draft.searches.value.is_empty() { return :end(:canceled, mark: none) }
 
-  address = smtp.Address.parse_international(waiting.email) else return :end(:failed, mark: none)
+  address = smtp.Address.parse_international(draft.email) else return :end(:failed, mark: none)
   email = smtp.Mail {
     sender: smtp.Mailbox { name: "Repeater directory", address: mailer.sender },
     to: [smtp.Mailbox { name: "", address }],
     subject: wording.subject(change),
-    text: wording.body(change, waiting.searches.value, hides_distances: mailer.is_log),
+    text: wording.body(change, draft.searches.value, hides_distances: mailer.is_log),
   }
 
   var may_have_marked = false
@@ -176,11 +129,11 @@ fn send(mailer: Mailer, key: AlertKey, mark: Text) -> Step? {
     // The relay only gets the last line once this try's mark has been committed.
     claim if succeeds and result {
       db.transaction<Bool> returned true
-        and mark_if_current(_, key, change, waiting, mark) returned true
+        and mark_if_current(_, key, change, draft, mark) returned true
     }
 
     may_have_marked = true
-    db.transaction(tx => mark_if_current(edit tx, key, change, waiting, mark))
+    db.transaction(tx => mark_if_current(edit tx, key, change, draft, mark))
   })
 
   if verdict is :give_up(e, _) | :outcome_unknown(e) | :retry(e) | :busy(e) {
@@ -207,15 +160,15 @@ fn mark_if_current(
   edit tx: Tx,
   key: AlertKey,
   change: Change,
-  worded_from: Waiting,
+  worded_from: Draft,
   mark: Text,
 ) -> Bool {
   claim if succeeds and result {
-    find_waiting(_, key, change) returned some(worded_from)
+    drafts.find(_, key, change) returned some(worded_from)
       and take_step(_, key, :mark(mark)) returned true
   }
 
-  find_waiting(edit tx, key, change) == worded_from and take_step(edit tx, key, :mark(mark))
+  drafts.find(edit tx, key, change) == worded_from and take_step(edit tx, key, :mark(mark))
 }
 
 fn save(owner: Text, edit tx: Tx, key: AlertKey, left: Step?) {

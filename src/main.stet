@@ -16,10 +16,11 @@ import ./accounts
 import ./alerts
 import ./changes
 import ./database
-import ./delivery { Mailer }
+import ./delivery
 import ./directory
 import ./edits
 import ./fan_out
+import ./mailer { Mailer }
 import ./past_searches
 import ./retry
 import ./saved_searches

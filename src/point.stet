@@ -5,8 +5,7 @@ import ./degrees { Degrees, Latitude, Longitude }
 
 pub data Point { latitude: Latitude, longitude: Longitude }
 
-// Longitudes 180 and -180 are the same, and so are all longitudes at a pole. delivery.stet has this
-// in SQL.
+// Longitudes 180 and -180 are the same, and so are all longitudes at a pole.
 pub fn is_same(first: Point?, second: Point?) -> Bool {
   (some(a), some(b)) = (first, second) else return first == second
   a.latitude == b.latitude
@@ -14,6 +13,13 @@ pub fn is_same(first: Point?, second: Point?) -> Bool {
       or a.latitude.abs() == 90
       or (a.longitude.abs() == 180 and b.longitude.abs() == 180))
 }
+
+// The same rule in SQL, for two rows named `earlier` and `later` that each have a StoredPoint's
+// columns. It's null unless both have a point.
+pub const is_same_in_sql: Sql = """
+  earlier.near_latitude = later.near_latitude and (abs(earlier.near_latitude) = 90
+    or mod(earlier.near_longitude - later.near_longitude, 360) = 0)
+  """
 
 // A saved search's point, if it has one. Its list and its alerts are both measured from this.
 pub data StoredPoint is sql.Row { near_latitude: Latitude?, near_longitude: Longitude? }
