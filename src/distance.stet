@@ -8,8 +8,8 @@ import json { Json }
 import sql { Row }
 import ./access { PastSearches, Repeaters, Searches }
 import ./changes { Change }
-import ./past_searches
-import ./point { Point, StoredPoint }
+import ./past_searches { SearchAsOf }
+import ./point { Point }
 import ./repeater { Repeater }
 
 pub type Miles = Decimal(1)
@@ -51,14 +51,7 @@ pub fn to_entries(entries: sql.Rows<Repeaters>, origin: Point?) -> sql.Rows<Meas
 // position or didn't exist, or if the search has no point.
 pub data Distances is Json, Row { before_mi: Miles? = none, after_mi: Miles? = none }
 
-pub data MeasuredSearch is Row {
-  id: Int,
-  member_id: Int,
-  name: Text,
-  filter: Text,
-  origin: StoredPoint,
-  distances: Distances,
-}
+pub data MeasuredSearch is Row { search: SearchAsOf, distances: Distances }
 
 // Each search has the filter and the point that it had when the change was made.
 pub fn from_searches(

@@ -184,6 +184,16 @@ test "a search that can no longer be read can be renamed or mended, but not just
   })
 }
 
+test "nor can it be given other coordinates for the same place, though they can be retyped" {
+  with_server(() => {
+    ann = add_member("ann")
+    _ = save_near(ann, "0,180", "true")
+    send_sql("update saved_search set filter = 'power > 5'")
+    expect edit_search(ann, `{"near":"0.0, 180"}`).status() == 200
+    expect edit_search(ann, `{"near":"0,-180"}`).status() == 400
+  })
+}
+
 test "an edit that's repeated with the same key is made once" {
   body = each(`{"name":"First"}`, `{"name":"First","near":"CN84"}`)
   with_server(() => {

@@ -104,14 +104,15 @@ fn find(batch: Batch) -> Found {
 
 // A full batch is followed by another, which begins just after its last member.
 fn rest_of(batch: Batch, stored: [MeasuredSearch]) -> Batch? {
-  claim (result is none) == (Set.of(stored.map(saved => saved.member_id)).size < members_per_batch)
+  claim (result is none)
+    == (Set.of(stored.map(saved => saved.search.member_id)).size < members_per_batch)
   claim if result is some(rest) {
     rest.change_id == batch.change_id
-      and stored.any(saved => saved.member_id == rest.after_member_id)
-      and stored.all(saved => saved.member_id <= rest.after_member_id)
+      and stored.any(saved => saved.search.member_id == rest.after_member_id)
+      and stored.all(saved => saved.search.member_id <= rest.after_member_id)
   }
 
-  member_ids = stored.map(saved => saved.member_id)
+  member_ids = stored.map(saved => saved.search.member_id)
   if Set.of(member_ids).size < members_per_batch { return none }
   Batch { ..batch, after_member_id: try member_ids.max() }
 }
@@ -139,20 +140,20 @@ fn watches_of(stored: [MeasuredSearch]) -> List<Watch> {
   }
 
   claim every saved in stored {
-    search.parse(saved.filter, saved.origin.point()) failed _
+    search.parse(saved.search.filter, saved.search.origin.point()) failed _
       or any watch in result { is_watch_of(watch, saved) }
   }
 
   var watches = List<Watch>()
   for saved in stored {
-    parsed = search.parse(saved.filter, saved.origin.point()) catch _ {
-      Log.line("saved search {saved.id} is no longer valid, and alerts nobody")
+    parsed = search.parse(saved.search.filter, saved.search.origin.point()) catch _ {
+      Log.line("saved search {saved.search.id} is no longer valid, and alerts nobody")
       continue
     }
 
     watches.push(Watch {
-      search_id: saved.id,
-      member_id: saved.member_id,
+      search_id: saved.search.id,
+      member_id: saved.search.member_id,
       search: parsed,
       distances: saved.distances,
     })
@@ -162,11 +163,13 @@ fn watches_of(stored: [MeasuredSearch]) -> List<Watch> {
 }
 
 spec fn is_watch_of(watch: Watch, saved: MeasuredSearch) -> Bool {
-  watch.search_id == saved.id
-    and watch.member_id == saved.member_id
+  watch.search_id == saved.search.id
+    and watch.member_id == saved.search.member_id
     and watch.distances == saved.distances
     and any search.parse(text, origin) returned parsed {
-      text == saved.filter and origin == saved.origin.point() and identical(parsed, watch.search)
+      text == saved.search.filter
+        and origin == saved.search.origin.point()
+        and identical(parsed, watch.search)
     }
 }
 
