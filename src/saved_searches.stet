@@ -13,6 +13,7 @@ import server/verbs { Verbs }
 import ./access { Searches }
 import ./distance { Listed, Measured }
 import ./line { Line }
+import ./page_stamp { PageStamp }
 import ./past_searches
 import ./point { Near, Point, StoredPoint }
 import ./search { SearchText }
@@ -240,28 +241,12 @@ fn run(
   order: Order,
   paging: owned.Wanted<100>,
 ) -> Page<Listed> {
-  stored = error.found(tx.find<SavedSearch>(access.own_searches(member), id))
-  parsed = search.parse(stored.filter, stored.origin.point())
+  saved = error.found(tx.find<SavedSearch>(access.own_searches(member), id))
+  parsed = search.parse(saved.filter, saved.origin.point())
   sort = filters.parse_sort(order.sort)
   query = parsed.query(access.repeaters(member), sort)
 
-  // A place in a list by distance only holds for one point. So its `next` says which of the
-  // search's points that was, by number, since even a hash of the point would give it away.
-  prefix = if distance.is_named_in(sort) { "{id}.{stored.moves}." } else { "" }
-  var wanted = paging.page()
-  if wanted.after is some(after) {
-    wanted.after = copy (after.strip_prefix(prefix) else fail moved())
-  }
-
-  var found = query.page_in<Measured>(edit tx, wanted)
-  found.next = found.next.map(next => prefix + next)
-  parsed.listed(found)
-}
-
-fn moved() -> error.Error {
-  refusal = error.bad_request(
-    "isn't from a page that was measured from this search's present point, so start again",
-    code: "point_moved",
-  )
-  error.with_field(refusal, "after")
+  stamp = PageStamp(id, saved.moves, sort)
+  found = query.page_in<Measured>(edit tx, stamp.removed_from(paging.page()))
+  parsed.listed(stamp.added_to(found))
 }
