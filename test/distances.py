@@ -1,36 +1,14 @@
 #!/usr/bin/env python3
 """Lists 20,000 entries by distance, and checks each against a different formula."""
-import json
 import math
-import os
 import random
-import subprocess
 import time
-import urllib.request
 
-ADMIN = "the-admin-token-for-tests"
-URL = os.environ["URL"]
+from harness import ADMIN, FIRST_PORT, Servers, sql
+
 COUNT = 20_000
-
-
-def call(path, body=None, method=None):
-    request = urllib.request.Request(
-        URL + path,
-        method=method,
-        data=None if body is None else json.dumps(body).encode(),
-        headers={"authorization": f"Bearer {ADMIN}", "content-type": "application/json"},
-    )
-    return json.loads(urllib.request.urlopen(request, timeout=60).read() or "null")
-
-
-def wait_until_up():
-    deadline = time.monotonic() + 120
-    while True:
-        try:
-            return urllib.request.urlopen(f"{URL}/healthz", timeout=5)
-        except OSError:
-            assert time.monotonic() < deadline, "gave up waiting for the server"
-            time.sleep(0.1)
+server = Servers(FIRST_PORT)
+call = server.call
 
 
 def miles(a, b):
@@ -59,14 +37,13 @@ def add_entries():
         for position in positions
     )
     columns = "band, output_hz, input_hz, offset_hz, split, location, county, mode, status"
-    copy = f"copy repeater ({columns}, latitude, longitude) from stdin csv; analyze repeater"
-    subprocess.run(["psql", "-q", os.environ["DATABASE_URL"], "-c", copy], input=rows, text=True, check=True)
+    sql(f"copy repeater ({columns}, latitude, longitude) from stdin csv; analyze repeater", stdin=rows)
 
 
 def every_distance_is_right(near, center):
     count, after = 0, ""
     while after is not None:
-        page = call(f"/repeaters?near={near}&limit=100&after={after}")
+        page = call(ADMIN, "GET", f"/repeaters?near={near}&limit=100&after={after}")
         for entry in page["items"]:
             if entry["latitude"] is None:
                 assert entry["distance_mi"] is None, entry
@@ -82,7 +59,7 @@ def sorted_pages_are_quick(what, path):
     seconds, keys, after = [], [], ""
     for _ in range(5):
         began = time.monotonic()
-        page = call(f"{path}sort=distance_mi&limit=100&after={after}")
+        page = call(ADMIN, "GET", f"{path}sort=distance_mi&limit=100&after={after}")
         seconds.append(time.monotonic() - began)
         keys += [(entry["distance_mi"], entry["id"]) for entry in page["items"]]
         after = page["next"]
@@ -93,10 +70,7 @@ def sorted_pages_are_quick(what, path):
 
 
 def main():
-    settings = {"ADMIN_TOKEN": ADMIN, "MAIL_FROM": "alerts@example.com", "SMTP": "log"}
-    server = subprocess.Popen([os.environ["PROGRAM"]], env=os.environ | settings)
-    try:
-        wait_until_up()
+    with server.running():
         add_entries()
         every_distance_is_right("CN85", (45.5, -123))
         every_distance_is_right("FN31pr", (41 + 17.5 / 24, -74 + 15.5 / 12))
@@ -104,21 +78,17 @@ def main():
         sorted_pages_are_quick("the directory", "/repeaters?near=CN85&")
 
         # Its point fills most of a request, and it names the distance as often as a search can.
-        call("/accounts/1/email", {"email": "admin@example.com"}, "PUT")
+        call(ADMIN, "PUT", "/accounts/1/email", {"email": "admin@example.com"}, 204)
         near = "45.5" + "0" * 60_000 + "1,-123"
         text = "distance_mi<0 or " * 116 + "distance_mi>=0"
-        saved = call("/searches", {"name": "Longest", "filter": text, "near": near})
-        assert call("/searches")["items"][0]["near"] == near
+        saved = call(ADMIN, "POST", "/searches", {"name": "Longest", "filter": text, "near": near}, 201)
+        assert call(ADMIN, "GET", "/searches")["items"][0]["near"] == near
         sorted_pages_are_quick("the longest search", f"/searches/{saved['id']}/repeaters?")
 
         longest = {"name": "📡" * 200, "filter": text.replace("<0", "<1").ljust(2000), "near": "44" + near[2:]}
-        edited = call(f"/searches/{saved['id']}", longest, "PATCH")
-        assert [edited] == call("/searches")["items"] == [saved | longest]
+        edited = call(ADMIN, "PATCH", f"/searches/{saved['id']}", longest)
+        assert [edited] == call(ADMIN, "GET", "/searches")["items"] == [saved | longest]
         sorted_pages_are_quick("the longest edit", f"/searches/{saved['id']}/repeaters?")
-    finally:
-        server.terminate()
-        code = server.wait(40)
-    assert code == 0, code
 
 
 main()

@@ -5,120 +5,29 @@ Sending that many emails takes minutes, so here the relay is down, and the faile
 straight into the database. slow/large_retry.sh passes --with-emails, to do it all through a relay.
 """
 import contextlib
-import json
-import os
 import random
 import re
-import socketserver
-import subprocess
 import sys
 import threading
 import time
-import urllib.error
-import urllib.request
 from concurrent.futures import ThreadPoolExecutor
 
-ADMIN = "the-admin-token-for-tests"
-PORT = int(os.environ["PORT"])
-RELAY_PORT = PORT + 2
+from harness import ADMIN, FIRST_PORT, SECOND_PORT, Relay, Servers, sql, wait_until
+
 ENTRY = {"output_hz": 442100000, "offset_hz": 5000000, "location": "Hill", "county": "Coast", "mode": "dmr"}
-inbox = []  # (address, entry's id, tone)
-refusing = threading.Event()  # While it's set, the relay refuses every address.
+BACKLOG_TIMEOUT = 900  # in seconds, for anything that goes through a whole backlog
+first, second = Servers(FIRST_PORT), Servers(SECOND_PORT)
 
 
-class Relay(socketserver.StreamRequestHandler):
-    def handle(self):
-        self.wfile.write(b"220 ready\r\n")
-        for line in self.rfile:
-            if line.startswith(b"RCPT") and refusing.is_set():
-                self.wfile.write(b"550 5.1.1 no such user\r\n")
-                continue
-            if line.startswith(b"DATA"):
-                self.wfile.write(b"354 go on\r\n")
-                if not self.read_email():
-                    return
-            self.wfile.write(b"221 bye\r\n" if line.startswith(b"QUIT") else b"250 ok\r\n")
-
-    def read_email(self):
-        text = ""
-        for line in self.rfile:
-            if line == b".\r\n":
-                inbox.append(re.search(r"(m\d+)@.*Entry: (\d+).*Tone: (\S+)", text, re.S).groups())
-                return True
-            text += line.decode()
-        return False
-
-
-class RelayServer(socketserver.ThreadingTCPServer):
-    allow_reuse_address = daemon_threads = True
-    request_queue_size = 64
-
-    def handle_error(self, *_):
-        """The server is killed with its connections open."""
-
-
-def sql(statement):
-    psql = ["psql", "-qAt", os.environ["DATABASE_URL"], "-c", statement]
-    return subprocess.check_output(psql, text=True).strip()
+@contextlib.contextmanager
+def running_with_backlog(server):
+    """Each failed try is logged, so that goes to a file. It still has jobs at the end, so it's killed."""
+    with open("servers.log", "a") as log, server.running(ends_by_kill=True, log=log):
+        yield
 
 
 def count(delivery):
     return int(sql(f"select count(*) from alert where delivery = '{delivery}'"))
-
-
-def call(token, method, path, body=None, status=200, port=PORT):
-    request = urllib.request.Request(
-        f"http://127.0.0.1:{port}{path}",
-        method=method,
-        data=None if body is None else json.dumps(body).encode(),
-        headers={"authorization": f"Bearer {token}", "content-type": "application/json"},
-    )
-    try:
-        reply = urllib.request.urlopen(request, timeout=900)
-    except urllib.error.HTTPError as refusal:
-        reply = refusal
-    text = reply.read()
-    assert reply.status == status, (method, path, reply.status, text)
-    return json.loads(text or "null")
-
-
-def wait_until(what, condition):
-    deadline = time.monotonic() + 900
-    while not condition():
-        assert time.monotonic() < deadline, f"gave up waiting for {what}"
-        time.sleep(0.2)
-
-
-def is_up(port):
-    try:
-        return urllib.request.urlopen(f"http://127.0.0.1:{port}/healthz", timeout=5).status == 200
-    except OSError:
-        return False
-
-
-@contextlib.contextmanager
-def server(port):
-    settings = {
-        "ADMIN_TOKEN": ADMIN,
-        "MAIL_FROM": "alerts@example.com",
-        "SMTP": f"127.0.0.1:{RELAY_PORT}",
-        "SMTP_LOCAL": "true",
-        "PORT": str(port),
-    }
-    with open(f"{port}.log", "a") as log:
-        process = subprocess.Popen([os.environ["PROGRAM"]], env=os.environ | settings, stderr=log)
-    try:
-        wait_until("the server", lambda: process.poll() is not None or is_up(port))
-        yield process
-    finally:
-        process.kill()
-        process.wait()
-
-
-def add_member(name):
-    account = {"name": name, "email": f"{name}@example.com", "role": "member"}
-    added = call(ADMIN, "POST", "/accounts", account, 201)
-    return call(ADMIN, "POST", f"/accounts/{added['id']}/token", status=201)["token"]
 
 
 @contextlib.contextmanager
@@ -140,9 +49,9 @@ def meanwhile(write, pause):
         writer.result()
 
 
-def retry(port=PORT):
+def retry(server=first):
     began = time.monotonic()
-    retried = call(ADMIN, "POST", "/alerts/retry", port=port)["retried"]
+    retried = server.call(ADMIN, "POST", "/alerts/retry", timeout=BACKLOG_TIMEOUT)["retried"]
     print(f"retrying {retried} took {time.monotonic() - began:.1f} s")
     return retried
 
@@ -161,48 +70,51 @@ def put_failed_alerts(members, changes):
 
 def a_large_retry_succeeds_while_an_entry_is_edited(bob, with_emails):
     if with_emails:
-        refusing.set()
-        added = [call(bob, "POST", "/repeaters", ENTRY, 201) for _ in range(200)]
-        wait_until("the refusals", lambda: count("failed") == 50_000)
-        refusing.clear()
+        relay = Relay()
+        relay.refusal = "550 5.1.1 no such user"
+        added = [first.call(bob, "POST", "/repeaters", ENTRY, 201) for _ in range(200)]
+        wait_until("the refusals", lambda: count("failed") == 50_000, BACKLOG_TIMEOUT)
+        relay.refusal = None
     else:
         put_failed_alerts(members=250, changes=200)
 
-    with meanwhile(lambda n: call(bob, "PATCH", "/repeaters/1", {"tone": f"T{n}"}), 1) as edits:
+    with meanwhile(lambda n: first.call(bob, "PATCH", "/repeaters/1", {"tone": f"T{n}"}), 1) as edits:
         assert retry() == 50_000
     assert retry() == count("failed") == 0
 
     if with_emails:
         changes = [(str(entry["id"]), entry["tone"] or "none") for entry in added + edits]
-        expected = [(f"m{n}", *change) for n in range(250) for change in changes]
-        wait_until("the emails", lambda: count("sent") >= len(expected))
-        assert sorted(inbox) == sorted(expected), (len(inbox), list(set(inbox) ^ set(expected))[:9])
+        expected = [(f"m{n}@example.com", *change) for n in range(250) for change in changes]
+        wait_until("the emails", lambda: count("sent") >= len(expected), BACKLOG_TIMEOUT)
+        entry_and_tone = re.compile(r"Entry: (\d+).*Tone: (\S+)", re.S)
+        got = [(address, *entry_and_tone.search(body).groups()) for address, body in relay.inbox]
+        assert sorted(got) == sorted(expected), (len(got), list(set(got) ^ set(expected))[:9])
 
 
 def any_write(bob, rng):
     """Makes one of the writes that members and staff have, on either server."""
-    port = rng.choice([PORT, PORT + 1])
+    call = rng.choice([first, second]).call
     text = f"T{rng.random()}"
     kind = rng.choice(["edit", "add", "search", "member"])
     if kind == "edit":
-        call(bob, "PATCH", "/repeaters/1", {"tone": text}, port=port)
+        call(bob, "PATCH", "/repeaters/1", {"tone": text})
     elif kind == "add":
-        call(bob, "POST", "/repeaters", ENTRY, 201, port)
+        call(bob, "POST", "/repeaters", ENTRY, 201)
     elif kind == "search":
-        saved = call(bob, "POST", "/searches", {"name": text, "filter": "true"}, 201, port)
-        call(bob, "PATCH", f"/searches/{saved['id']}", {"near": "CN85"}, port=port)
-        call(bob, "DELETE", f"/searches/{saved['id']}", status=204, port=port)
+        saved = call(bob, "POST", "/searches", {"name": text, "filter": "true"}, 201)
+        call(bob, "PATCH", f"/searches/{saved['id']}", {"near": "CN85"})
+        call(bob, "DELETE", f"/searches/{saved['id']}", status=204)
     else:
         account = {"name": text, "email": "brief@example.com", "role": "member"}
-        added = call(ADMIN, "POST", "/accounts", account, 201, port)
-        call(ADMIN, "DELETE", f"/accounts/{added['id']}", status=204, port=port)
+        added = call(ADMIN, "POST", "/accounts", account, 201)
+        call(ADMIN, "DELETE", f"/accounts/{added['id']}", status=204)
 
 
 def a_retry_is_killed():
     """Returns once it's clear what the retry had saved by then."""
     before = count("failed")
-    with ThreadPoolExecutor(1) as pool, server(PORT + 1):
-        pool.submit(retry, PORT + 1)
+    with ThreadPoolExecutor(1) as pool, running_with_backlog(second):
+        pool.submit(retry, second)
         wait_until("the retry to get somewhere", lambda: count("failed") < before)
     sql("begin; lock alert in share mode; commit")
 
@@ -217,9 +129,9 @@ def any_backlog_is_taken_once_whatever_goes_on(bob):
             a_retry_is_killed()
 
         left = count("failed")
-        with server(PORT + 1), meanwhile(lambda _: any_write(bob, rng), 0.2):
+        with running_with_backlog(second), meanwhile(lambda _: any_write(bob, rng), 0.2):
             with ThreadPoolExecutor(staff) as pool:
-                counts = list(pool.map(retry, [PORT + n % 2 for n in range(staff)]))
+                counts = list(pool.map(retry, [(first, second)[n % 2] for n in range(staff)]))
         assert sum(counts) == left and count("failed") == 0, (members, counts, left)
 
         # The relay is down, so each alert still has the one job that will email it.
@@ -244,11 +156,12 @@ def main():
         relay = RelayServer(("127.0.0.1", RELAY_PORT), Relay)
         threading.Thread(target=relay.serve_forever, daemon=True).start()
 
-    with server(PORT):
-        bob = add_member("bob")
-        call(bob, "POST", "/repeaters", ENTRY, 201)
+    with running_with_backlog(first):
+        bob = first.add_member("bob@example.com")
+        first.call(bob, "POST", "/repeaters", ENTRY, 201)
         for n in range(250):
-            call(add_member(f"m{n}"), "POST", "/searches", {"name": "All", "filter": "true"}, 201)
+            member = first.add_member(f"m{n}@example.com")
+            first.call(member, "POST", "/searches", {"name": "All", "filter": "true"}, 201)
         a_large_retry_succeeds_while_an_entry_is_edited(bob, with_emails)
         if not with_emails:
             any_backlog_is_taken_once_whatever_goes_on(bob)

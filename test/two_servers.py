@@ -1,92 +1,17 @@
 #!/usr/bin/env python3
 """Runs two copies of the built server on one database, beside a small SMTP relay."""
 import contextlib
-import email
-import email.policy
-import json
-import os
 import random
 import re
-import socketserver
 import subprocess
-import threading
 import time
-import urllib.error
-import urllib.request
 from concurrent.futures import ThreadPoolExecutor
 
-ADMIN = "the-admin-token-for-tests"
-FIRST_PORT = int(os.environ["PORT"])
-PORTS = [FIRST_PORT, FIRST_PORT + 1]
-RELAY_PORT = FIRST_PORT + 2
-inbox = []  # (address, body)
-refusing = threading.Event()  # While it's set, the relay refuses every address.
+from harness import ADMIN, FIRST_PORT, PSQL, SECOND_PORT, Relay, Servers, sql, wait_until
 
-
-class Relay(socketserver.StreamRequestHandler):
-    def handle(self):
-        self.wfile.write(b"220 ready\r\n")
-        for line in self.rfile:
-            if line.startswith(b"RCPT") and refusing.is_set():
-                self.wfile.write(b"550 relay not permitted\r\n")
-                continue
-            if line.startswith(b"DATA"):
-                self.wfile.write(b"354 go on\r\n")
-                if not self.read_email():
-                    return
-            self.wfile.write(b"221 bye\r\n" if line.startswith(b"QUIT") else b"250 ok\r\n")
-
-    def read_email(self):
-        data = b""
-        for line in self.rfile:
-            if line == b".\r\n":
-                message = email.message_from_bytes(data, policy=email.policy.default)
-                inbox.append((str(message["to"]), message.get_content()))
-                return True
-            data += line.removeprefix(b".")
-        return False
-
-
-class RelayServer(socketserver.ThreadingTCPServer):
-    allow_reuse_address = daemon_threads = True
-    request_queue_size = 64
-
-
-def call(token, method, path, body=None, status=200):
-    request = urllib.request.Request(
-        f"http://127.0.0.1:{random.choice(PORTS)}{path}",
-        method=method,
-        data=None if body is None else json.dumps(body).encode(),
-        headers={"authorization": f"Bearer {token}", "content-type": "application/json"},
-    )
-    try:
-        reply = urllib.request.urlopen(request, timeout=60)
-    except urllib.error.HTTPError as refusal:
-        reply = refusal
-    text = reply.read()
-    assert reply.status == status, (method, path, reply.status, text)
-    return json.loads(text or "null")
-
-
-def wait_until(what, condition):
-    deadline = time.monotonic() + 120
-    while not condition():
-        assert time.monotonic() < deadline, f"gave up waiting for {what}"
-        time.sleep(0.1)
-
-
-def is_up(port):
-    try:
-        return urllib.request.urlopen(f"http://127.0.0.1:{port}/healthz", timeout=5).status == 200
-    except OSError:
-        return False
-
-
-def add_member(address):
-    account = {"name": address, "email": address, "role": "member"}
-    added = call(ADMIN, "POST", "/accounts", account, 201)
-    return call(ADMIN, "POST", f"/accounts/{added['id']}/token", status=201)["token"]
-
+servers = Servers(FIRST_PORT, SECOND_PORT)
+call, add_member = servers.call, servers.add_member
+relay = Relay()
 
 # Each is a filter, and what it means in Python.
 TERMS = [
@@ -154,9 +79,9 @@ def emails_match_a_plain_model():
         if holds(after) or (before and holds(before))
     }
     assert 100 < len(expected) < 30 * 48 / 2, len(expected)
-    wait_until("the emails", lambda: len(inbox) >= len(expected))
+    wait_until("the emails", lambda: len(relay.inbox) >= len(expected))
     time.sleep(2)  # for any that shouldn't come
-    got = [(address, re.search(r"Location: (\S+)", body)[1]) for address, body in inbox]
+    got = [(address, re.search(r"Location: (\S+)", body)[1]) for address, body in relay.inbox]
     assert sorted(got) == sorted(expected)
 
     entries = [history[-1][1] for history in histories]
@@ -168,7 +93,7 @@ def emails_match_a_plain_model():
 
 def refused_emails_arrive_once():
     """Staff keep retrying on both servers, before and after the relay is put right."""
-    inbox.clear()
+    relay.inbox.clear()
     tokens = {f"r{n}@example.com": add_member(f"r{n}@example.com") for n in range(20)}
     for token in tokens.values():
         search = {"name": "Mine", "filter": 'location starts_with "refused"'}
@@ -181,7 +106,7 @@ def refused_emails_arrive_once():
     def retry(_):
         return call(ADMIN, "POST", "/alerts/retry")["retried"]
 
-    refusing.set()
+    relay.refusal = "550 relay not permitted"
     locations = [f"refused-{n}" for n in range(50)]
     for location in locations:
         call(ADMIN, "POST", "/repeaters", random_details(random.Random(1), location), 201)
@@ -190,15 +115,12 @@ def refused_emails_arrive_once():
     with ThreadPoolExecutor(4) as pool:
         assert sum(pool.map(retry, range(20))) >= 1000
         wait_until("the second refusals", lambda: all_are("failed"))
-        refusing.clear()
+        relay.refusal = None
         assert sum(pool.map(retry, range(20))) == 1000
 
     wait_until("the retried emails", lambda: all_are("sent"))
-    got = [(address, re.search(r"Location: (\S+)", body)[1]) for address, body in inbox]
+    got = [(address, re.search(r"Location: (\S+)", body)[1]) for address, body in relay.inbox]
     assert sorted(got) == sorted((address, place) for address in tokens for place in locations)
-
-
-PSQL = ["psql", "-qAt", os.environ["DATABASE_URL"]]
 
 
 @contextlib.contextmanager
@@ -213,12 +135,12 @@ def holding(lock):
 def is_awaited(table):
     query = f"""select 1 from pg_locks join pg_database on oid = database
         where datname = current_database() and relation = '{table}'::regclass and not granted"""
-    return subprocess.check_output(PSQL + ["-c", query]) != b""
+    return sql(query) != ""
 
 
 def an_overtaken_edit_leaves_the_distance_alone():
     """A change is made and judged while an edit is under way, and only emailed after that edit."""
-    inbox.clear()
+    relay.inbox.clear()
     token = add_member("mover@example.com")
     search = {"name": "Home", "filter": "distance_mi <= 30", "near": "CN85"}
     path = f"/searches/{call(token, 'POST', '/searches', search, 201)['id']}"
@@ -235,8 +157,8 @@ def an_overtaken_edit_leaves_the_distance_alone():
             wait_until("the change to be judged", lambda: is_awaited("alert"))
         assert edit.result()["near"] == "CN84"
 
-    wait_until("the email", lambda: inbox)
-    assert "- Home (6.9 mi, from its earlier point)" in inbox[0][1], inbox
+    wait_until("the email", lambda: relay.inbox)
+    assert "- Home (6.9 mi, from its earlier point)" in relay.inbox[0][1], relay.inbox
     call(token, "DELETE", path, status=204)
 
 
@@ -261,7 +183,7 @@ def racing_edits_all_take_effect():
 
 def the_largest_batch_is_alerted():
     """A whole batch of members have all the searches they may, each as long as it may be."""
-    inbox.clear()
+    relay.inbox.clear()
     longest = "📡" * 200
     text = ("id<0 or " * 245 + 'location like "%📡%📡%📡%📡"').ljust(2000)
 
@@ -279,11 +201,11 @@ def the_largest_batch_is_alerted():
     details = random_details(random.Random(1), longest) | {"tone": longest, "county": longest}
     details |= {"callsign": "VE7ABC-10/mm", "latitude": -45.5, "longitude": 57}
     added = call(token, "POST", "/repeaters", details, 201)
-    wait_until("the largest batch", lambda: len(inbox) >= 26)
+    wait_until("the largest batch", lambda: len(relay.inbox) >= 26)
     print(f"the largest batch took {time.monotonic() - began:.1f} s")
-    assert len(inbox) == len(dict(inbox)) == 26
-    assert all(body.count(longest) == 103 for _, body in inbox)
-    assert all(body.count(" (12436.9 mi)") == 100 for _, body in inbox)
+    assert len(relay.inbox) == len(dict(relay.inbox)) == 26
+    assert all(body.count(longest) == 103 for _, body in relay.inbox)
+    assert all(body.count(" (12436.9 mi)") == 100 for _, body in relay.inbox)
     listed = added | {"distance_mi": 12436.9}
     assert call(token, "GET", f"/searches/{search_id}/repeaters")["items"] == [listed]
     assert len(call(token, "GET", "/searches?limit=100")["items"]) == 100
@@ -303,41 +225,23 @@ def the_slowest_searches_are_alerted():
     token = add_member("last@example.com")
     call(token, "POST", "/searches", {"name": "All", "filter": "true"}, 201)
 
-    inbox.clear()
+    relay.inbox.clear()
     began = time.monotonic()
     nearly_alike = {"tone": "📡" * 200, "county": "%" + "📡" * 100 + "x"}
     call(token, "POST", "/repeaters", random_details(random.Random(1), "Hill") | nearly_alike, 201)
-    wait_until("the slowest searches", lambda: len(inbox) >= 13)
+    wait_until("the slowest searches", lambda: len(relay.inbox) >= 13)
     print(f"the slowest searches took {time.monotonic() - began:.1f} s")
-    assert len(inbox) == len(dict(inbox)) == 13 and "last@example.com" in dict(inbox)
+    assert len(relay.inbox) == len(dict(relay.inbox)) == 13 and "last@example.com" in dict(relay.inbox)
 
 
 def main():
-    relay = RelayServer(("127.0.0.1", RELAY_PORT), Relay)
-    threading.Thread(target=relay.serve_forever, daemon=True).start()
-    settings = {
-        "ADMIN_TOKEN": ADMIN,
-        "MAIL_FROM": "alerts@example.com",
-        "SMTP": f"127.0.0.1:{RELAY_PORT}",
-        "SMTP_LOCAL": "true",
-    }
-    servers = [
-        subprocess.Popen([os.environ["PROGRAM"]], env=os.environ | settings | {"PORT": str(port)})
-        for port in PORTS
-    ]
-    try:
-        wait_until("the servers", lambda: all(map(is_up, PORTS)))
+    with servers.running():
         emails_match_a_plain_model()
         refused_emails_arrive_once()
         an_overtaken_edit_leaves_the_distance_alone()
         racing_edits_all_take_effect()
         the_largest_batch_is_alerted()
         the_slowest_searches_are_alerted()
-    finally:
-        for server in servers:
-            server.terminate()
-        codes = [server.wait(40) for server in servers]
-    assert codes == [0, 0], codes
 
 
 main()
