@@ -1,6 +1,6 @@
 import server/access_test { Customer }
 import server/scenarios { wait }
-import ./helpers { add_member, admin, mount_tom, save_near, save_search, with_server }
+import ./helpers { add_member, admin, mount_tom, save_search, with_server }
 
 with scenarios
 
@@ -12,7 +12,12 @@ fn set_up_member(name: Str) -> Customer {
     _ = save_search(member, "county = '{county}'", name: "{name}'s search")
   }
 
-  _ = save_near(member, "45.{name.bytes.sum()}, -123", "distance_mi < 30", name: "{name}'s home")
+  _ = save_search(
+    member,
+    "distance_mi < 30",
+    name: "{name}'s home",
+    near: "45.{name.bytes.sum()}, -123",
+  )
   for _ in 0..2 {
     _ = member.post("/repeaters", mount_tom.replace("North", county))
   }

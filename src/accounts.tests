@@ -1,10 +1,8 @@
 import json
-import server/db { Schema }
 import server/scenarios { anonymous }
-import server/test_db
-import ./database { Migrations }
-import ./helpers { add_member, admin, admin_token, send_sql, with_server, with_token }
-import ./main
+import ./helpers {
+  add_member, admin, admin_token, send_sql, with_old_database, with_server, with_token,
+}
 
 with scenarios
 
@@ -70,14 +68,15 @@ test "each request for a token makes a new one, which outlasts the staff who mad
   })
 }
 
+// These are the migrations before "add_admin_token_check".
+const old_step_count = 11
+
 test "an upgrade ends a token that was stored for the admin, and the database takes no other" {
-  steps = Migrations.steps
-  settings: [Str] = ["ADMIN_TOKEN={admin_token}", "MAIL_FROM=alerts@example.com", "SMTP=log"]
   inserts: Sql = """
     update account set token_hash = sha256('kept by eve');
     insert into account (name, role, token_hash) values ('ann', 'member', sha256('given to ann'))
     """
-  test_db.run(main.main, steps[..11], settings: settings, inserts: [inserts], () => {
+  with_old_database(old_step_count, [inserts], () => {
     expect with_token("eve", "kept by eve").get("/band-plan").status() == 401
     expect with_token("ann", "given to ann").get("/band-plan").status() == 200
     expect send_sql("update account set token_hash = sha256('another') where id = 1") fails _

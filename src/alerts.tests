@@ -2,15 +2,11 @@ import json
 import tasks
 import server/scenarios { TestClient, checkpoint, wait }
 import server/test_db
-import ./helpers { add_member, harbor, mount_tom, save_search, send_sql, with_server }
+import ./helpers {
+  add_member, changes_heard, harbor, mount_tom, save_search, send_sql, with_server,
+}
 
 with scenarios
-
-// Lets the background work finish, and returns the changes that they've heard of, newest first.
-fn changes_heard(member: TestClient) -> List<Int> {
-  wait(3s)
-  json.parse(member.get("/alerts").body).at("items").items().map(item => item.at("change_id").int())
-}
 
 test "an alert has the entry before and after, and each search that matched" {
   with_server(() => {

@@ -4,7 +4,7 @@ import server/scenarios {
 }
 import server/test_db
 import ./helpers {
-  add_member, admin, harbor, harbor_at, mount_tom, save_near, save_search, search_lines, send_sql,
+  add_member, admin, harbor, harbor_at, job_count, mount_tom, save_search, search_lines, send_sql,
   with_relay, with_server,
 }
 
@@ -344,14 +344,14 @@ test "whatever changes during a try, an email has the address and searches of wh
         and email.lines().filter(line => line.starts_with("- ")) == names
     }
 
-    expect becomes_true(10s, () => test_db.rows("select id from st_jobs").is_empty())
+    expect becomes_true(10s, () => job_count() == 0)
   })
 }
 
 test "a search that's moved during a try isn't shown with its old point's distance as its own" {
   with_relay("127.0.0.1:2525", is_local: true, () => {
     ann = add_member("ann")
-    _ = save_near(ann, "CN85", "true")
+    _ = save_search(ann, "true", near: "CN85")
     _ = ann.post("/repeaters", harbor_at("45.6", "-123"))
     accept_recipient()
     _ = ann.patch("/searches/1", `{"near":"CN84"}`)
@@ -393,7 +393,7 @@ test "an email that the relay may have taken is never sent again" {
       scenarios.start([])
     }
 
-    expect becomes_true(2m, () => test_db.rows("select id from st_jobs").is_empty())
+    expect becomes_true(2m, () => job_count() == 0)
     expect since.outgoing_calls("MAIL").size == 1
     expect ann.get("/alerts").text_at("items.0.delivery") == "unconfirmed"
   })
@@ -412,9 +412,9 @@ test "of three tries at the same time, only one completes its email" {
     simulate(only: [], () => wait(2s))
 
     // The other two got as far as asking for the mark, and so have put off their jobs.
-    expect test_db.rows("select id from st_jobs").size == 2
+    expect job_count() == 2
     move_clock(5m)
-    expect becomes_true(1m, () => test_db.rows("select id from st_jobs").is_empty())
+    expect becomes_true(1m, () => job_count() == 0)
     expect ends_as(ann, "sent") and since.outgoing_calls("MAIL").size == 1
   })
 }
@@ -489,7 +489,7 @@ test "a relay that quotes the email as it refuses it doesn't get a distance into
   code = each("451", "554")
   with_relay("127.0.0.1:2525", is_local: true, () => {
     (ann, since) = (add_member("ann"), checkpoint())
-    _ = save_near(ann, "CN85", "true")
+    _ = save_search(ann, "true", near: "CN85")
     _ = ann.post("/repeaters", harbor_at("-45.5", "57"))
     accept_recipient()
     expect read_email().contains("- Home (12436.9 mi)")

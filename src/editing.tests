@@ -3,50 +3,36 @@ import json
 import tasks
 import server/scenarios { TestClient, anonymous, checkpoint, wait }
 import ./helpers {
-  add_member, admin, distances_in, edit_search, harbor_at, ids_in, save_near, save_search,
-  search_lines, send_sql, with_server,
+  add_member, admin, edit_search, emails_for_edit, harbor_at, ids_and_distances_in, ids_in,
+  save_search, send_sql, with_server,
 }
 
 with scenarios
 
 fn first_search(member: TestClient) -> Text { member.get("/searches").json_at("items.0") }
 
-// Each entry that the first search lists, with its distance.
-fn found_by(member: TestClient) -> (List<Int>, List<Text>) {
-  page = member.get("/searches/1/repeaters")
-  (ids_in(page), distances_in(page))
-}
-
-// Returns the lines about searches in each email that Ann gets for it.
-fn change_tone(member: TestClient, id: Int, tone: Str) -> List<Text> {
-  since = checkpoint()
-  expect member.patch("/repeaters/{id}", json.object().put("tone", tone).finish()).status() == 200
-  wait(3s)
-  search_lines(since, "ann")
-}
-
 test "an edited search keeps its id, and from then on runs and alerts as edited" {
   with_server(() => {
     (ann, bob, since) = (add_member("ann"), add_member("bob"), checkpoint())
     for latitude in ["45.6", "44.6"] { _ = bob.post("/repeaters", harbor_at(latitude, "-123")) }
-    _ = save_near(ann, "CN85", "distance_mi <= 30")
-    expect found_by(ann) == ([1], ["6.9"])
+    _ = save_search(ann, "distance_mi <= 30", near: "CN85")
+    expect ids_and_distances_in(ann.get("/searches/1/repeaters")) == ([1], ["6.9"])
 
     moved = edit_search(ann, `{"near":"CN84"}`)
     expect moved.status() == 200 and moved.body == first_search(ann)
     expect moved.body == `{"id":1,"name":"Home","filter":"distance_mi <= 30","near":"CN84"}`
-    expect found_by(ann) == ([2], ["6.9"])
+    expect ids_and_distances_in(ann.get("/searches/1/repeaters")) == ([2], ["6.9"])
     wait(3s)
     expect since.outgoing_calls("MAIL").is_empty()
 
-    expect change_tone(bob, 1, "CC1") == []
-    expect change_tone(bob, 2, "CC1") == ["- Home (6.9 mi)"]
+    expect emails_for_edit(bob, 1, `{"tone":"CC1"}`) == []
+    expect emails_for_edit(bob, 2, `{"tone":"CC1"}`) == ["- Home (6.9 mi)"]
     expect ann.get("/alerts").json_at("items.0.search_ids") == "[1]"
 
     expect edit_search(ann, `{"name":"New house","filter":"distance_mi <= 80"}`).body
       == `{"id":1,"name":"New house","filter":"distance_mi <= 80","near":"CN84"}`
-    expect found_by(ann) == ([1, 2], ["76.0", "6.9"])
-    expect change_tone(bob, 1, "CC2") == ["- New house (76.0 mi)"]
+    expect ids_and_distances_in(ann.get("/searches/1/repeaters")) == ([1, 2], ["76.0", "6.9"])
+    expect emails_for_edit(bob, 1, `{"tone":"CC2"}`) == ["- New house (76.0 mi)"]
   })
 }
 
@@ -54,7 +40,7 @@ test "a point can be removed or added, and the search keeps its place in my list
   with_server(() => {
     ann = add_member("ann")
     _ = ann.post("/repeaters", harbor_at("45.6", "-123"))
-    _ = save_near(ann, "CN85", "true", name: "All")
+    _ = save_search(ann, "true", name: "All", near: "CN85")
     other = save_search(ann, "split").body
 
     pointless: Str = `{"id":1,"name":"All","filter":"true","near":null}`
@@ -68,7 +54,7 @@ test "a point can be removed or added, and the search keeps its place in my list
     expect ids_in(found) == [1] and not found.contains("distance_mi")
 
     expect edit_search(ann, `{"near":"cn84","filter":"distance_mi > 30"}`).text_at("near") == "cn84"
-    expect found_by(ann) == ([1], ["76.0"])
+    expect ids_and_distances_in(ann.get("/searches/1/repeaters")) == ([1], ["76.0"])
 
     // It's the same point, typed in another way.
     _ = edit_search(ann, `{"near":"44.5, -123"}`)
@@ -80,7 +66,7 @@ test "a refused edit leaves my search as it was" {
   with_server(() => {
     ann = add_member("ann")
     _ = ann.post("/repeaters", harbor_at("45.6", "-123"))
-    saved = save_near(ann, "CN85", "distance_mi <= 30").body
+    saved = save_search(ann, "distance_mi <= 30", near: "CN85").body
     for (body, field) in [
       (`{"name":"X","filter":"trustee = 1"}`, "trustee"),
       (`{"name":"X","filter":"mode = \"c4fm\""}`, "mode"),
@@ -97,7 +83,8 @@ test "a refused edit leaves my search as it was" {
     }
 
     for body in ["", "null", "[]", `{"name":"X"`] { expect edit_search(ann, body).status() == 400 }
-    expect first_search(ann) == saved and found_by(ann) == ([1], ["6.9"])
+    expect first_search(ann) == saved
+      and ids_and_distances_in(ann.get("/searches/1/repeaters")) == ([1], ["6.9"])
   })
 }
 
@@ -139,7 +126,7 @@ test "a search that's unknown, deleted or another member's gets the same 404, ev
   body = each(`{"name":"X"}`, `{}`, `{"near":null}`, `{"name":null}`)
   with_server(() => {
     ann = add_member("ann")
-    saved = save_near(ann, "CN85", "distance_mi <= 30").body
+    saved = save_search(ann, "distance_mi <= 30", near: "CN85").body
     unknown = edit_search(ann, body, id: 999_999)
     expect unknown.status() == 404
     for other in [add_member("bob"), admin(), add_member("cy", role: "staff")] {
@@ -187,7 +174,7 @@ test "a search that can no longer be read can be renamed or mended, but not just
 test "nor can it be given other coordinates for the same place, though they can be retyped" {
   with_server(() => {
     ann = add_member("ann")
-    _ = save_near(ann, "0,180", "true")
+    _ = save_search(ann, "true", near: "0,180")
     send_sql("update saved_search set filter = 'power > 5'")
     expect edit_search(ann, `{"near":"0.0, 180"}`).status() == 200
     expect edit_search(ann, `{"near":"0,-180"}`).status() == 400
@@ -231,7 +218,7 @@ test "two edits of different fields at the same moment both take effect" {
   )
   with_server(() => {
     ann = add_member("ann")
-    _ = save_near(ann, "CN85", "true")
+    _ = save_search(ann, "true", near: "CN85")
     expect race(ann, bodies) == [200, 200] and first_search(ann) == expected
   })
 }
@@ -239,7 +226,7 @@ test "two edits of different fields at the same moment both take effect" {
 test "two edits at the same moment can't leave a distance with no point" {
   with_server(() => {
     ann = add_member("ann")
-    _ = save_near(ann, "CN85", "true")
+    _ = save_search(ann, "true", near: "CN85")
 
     // Either is fine alone.
     statuses = race(ann, [`{"near":null}`, `{"filter":"distance_mi < 30"}`])

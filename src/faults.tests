@@ -1,7 +1,6 @@
 import sim { FaultKind }
-import server/scenarios { becomes_true, checkpoint, move_clock, wait }
-import server/test_db
-import ./helpers { add_member, mount_tom, save_search, with_server }
+import server/scenarios { checkpoint, wait }
+import ./helpers { add_member, finish_jobs, mount_tom, save_search, with_server }
 
 with scenarios
 
@@ -19,13 +18,7 @@ fn check_one_alert(kinds: [FaultKind]) {
     })
 
     expect editor.post("/repeaters", mount_tom).status() == 201
-
-    // This skips the waits between tries.
-    expect becomes_true(5m, () => {
-      move_clock(5m)
-      wait(2s)
-      test_db.rows("select id from st_jobs").is_empty()
-    })
+    finish_jobs()
 
     alerts = ann.get("/alerts")
     count = since.outgoing_calls("MAIL ann@example.com").size

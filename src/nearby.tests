@@ -1,9 +1,9 @@
 // Saved searches that have a point, and their alerts.
 import decimal
 import math { pi }
-import server/scenarios { TestClient, becomes_true, checkpoint, set_peer, wait }
+import server/scenarios { becomes_true, checkpoint, set_peer, wait }
 import ./helpers {
-  add_member, distances_in, harbor, harbor_at, ids_in, save_near, save_search, search_lines,
+  add_member, distances_in, emails_for_edit, harbor, harbor_at, ids_in, save_search, search_lines,
   with_server,
 }
 
@@ -12,8 +12,8 @@ with scenarios
 test "a saved search shows its point as it was typed, and always runs from it" {
   with_server(() => {
     ann = add_member("ann")
-    expect save_near(ann, "cn85", "true").text_at("near") == "cn85"
-    _ = save_near(ann, " 46.00000001 ,-123", "distance_mi != null")
+    expect save_search(ann, "true", near: "cn85").text_at("near") == "cn85"
+    _ = save_search(ann, "distance_mi != null", near: " 46.00000001 ,-123")
     _ = ann.post("/searches", `{"name":"All","filter":"true","near":null}`)
     expect ann.get("/searches").json_at("items")
       == `[{"id":1,"name":"Home","filter":"true","near":"cn85"},`
@@ -31,7 +31,7 @@ test "a search gets 400 for a bad point, or for naming a distance with no point"
   with_server(() => {
     ann = add_member("ann")
     var replies = ["CN8", "SN85", "CN85yy", "91,0", "45.5", "NaN,0", "", "1,1\0"]
-      .map(near => save_near(ann, near, "distance_mi < 30"))
+      .map(near => save_search(ann, "distance_mi < 30", near: near))
       .map(reply => (reply.status(), reply.text_at("field")))
     for near in ["45.5", "[45.5,-123]", `{"text":"CN85"}`] {
       reply = ann.post("/searches", "\{\"name\":\"Home\",\"filter\":\"true\",\"near\":{near}}")
@@ -42,7 +42,7 @@ test "a search gets 400 for a bad point, or for naming a distance with no point"
 
     pointless = save_search(ann, "distance_mi < 30")
     expect pointless.status() == 400 and pointless.text_at("field") == "distance_mi"
-    expect save_near(ann, "CN85", `distance_mi contains "1"`).status() == 400
+    expect save_search(ann, `distance_mi contains "1"`, near: "CN85").status() == 400
     expect ann.get("/searches").int_at("items.size") == 0
 
     sorted = ann.get("/searches/{save_search(ann, "true").int_at("id")}/repeaters?sort=distance_mi")
@@ -50,18 +50,10 @@ test "a search gets 400 for a bad point, or for naming a distance with no point"
   })
 }
 
-// Makes an edit, and returns the lines about searches in each email that it leads to.
-fn emails_for(member: TestClient, id: Int, patch: Str) -> List<Text> {
-  since = checkpoint()
-  expect member.patch("/repeaters/{id}", patch).status() == 200
-  wait(3s)
-  search_lines(since, "ann")
-}
-
 test "I hear when a repeater is added in my range, moves in or out, or gains or loses its position" {
   with_server(() => {
     (ann, bob, since) = (add_member("ann"), add_member("bob"), checkpoint())
-    _ = save_near(ann, "CN85", `distance_mi <= 30 and band = "70cm"`)
+    _ = save_search(ann, `distance_mi <= 30 and band = "70cm"`, near: "CN85")
     for body in [
       harbor_at("45.6", "-123").replace(`"Harbor Light"`, `"Bald Hill","callsign":"W7ABC"`),
       harbor_at("45.9346", "-123").replace("Harbor Light", "B"),
@@ -79,23 +71,23 @@ test "I hear when a repeater is added in my range, moves in or out, or gains or 
     expect ids_in(found) == [1, 2] and distances_in(found) == ["6.9", "30.0"]
     expect distances_in(ann.get("/repeaters?near=CN85")) == ["6.9", "30.0", "30.1", "null"]
 
-    expect emails_for(bob, 1, `{"latitude":46.5}`) == ["- Home (69.1 mi, was 6.9 mi)"]
-    expect emails_for(bob, 1, `{"latitude":47}`) == []
-    expect emails_for(bob, 4, `{"latitude":45.5,"longitude":-122.5}`)
+    expect emails_for_edit(bob, 1, `{"latitude":46.5}`) == ["- Home (69.1 mi, was 6.9 mi)"]
+    expect emails_for_edit(bob, 1, `{"latitude":47}`) == []
+    expect emails_for_edit(bob, 4, `{"latitude":45.5,"longitude":-122.5}`)
       == ["- Home (24.2 mi, was unknown)"]
-    expect emails_for(bob, 2, `{"latitude":null,"longitude":null}`)
+    expect emails_for_edit(bob, 2, `{"latitude":null,"longitude":null}`)
       == ["- Home (unknown, was 30.0 mi)"]
-    expect emails_for(bob, 3, `{"latitude":45.9346}`) == ["- Home (30.0 mi, was 30.1 mi)"]
-    expect emails_for(bob, 3, `{"latitude":45.9345}`) == ["- Home (30.0 mi)"]
+    expect emails_for_edit(bob, 3, `{"latitude":45.9346}`) == ["- Home (30.0 mi, was 30.1 mi)"]
+    expect emails_for_edit(bob, 3, `{"latitude":45.9345}`) == ["- Home (30.0 mi)"]
   })
 }
 
 test "I get one email, with the distance from each of my own points that matched" {
   with_server(() => {
     (ann, bob, since) = (add_member("ann"), add_member("bob"), checkpoint())
-    _ = save_near(ann, "CN85", "distance_mi <= 30")
-    _ = save_near(ann, "46,-123", "distance_mi <= 30", name: "Cabin")
-    _ = save_near(ann, "FN31", "distance_mi <= 30", name: "Family")
+    _ = save_search(ann, "distance_mi <= 30", near: "CN85")
+    _ = save_search(ann, "distance_mi <= 30", name: "Cabin", near: "46,-123")
+    _ = save_search(ann, "distance_mi <= 30", name: "Family", near: "FN31")
     for member in [ann, bob] { _ = save_search(member, "true", name: "All") }
     _ = bob.post("/repeaters", harbor_at("45.6", "-123"))
     wait(3s)
@@ -107,7 +99,7 @@ test "I get one email, with the distance from each of my own points that matched
 test "a late email has the distances of its own change, though the entry has moved again" {
   with_server(() => {
     (ann, since) = (add_member("ann"), checkpoint())
-    _ = save_near(ann, "CN85", "true")
+    _ = save_search(ann, "true", near: "CN85")
     set_peer("smtp", :down)
     _ = ann.post("/repeaters", harbor)
     for latitude in ["45.6", "46.5"] { _ = ann.patch("/repeaters/1", harbor_at(latitude, "-123")) }
@@ -132,7 +124,9 @@ test "at the very edge of my range, my list and my alerts agree" (tenths: Tenths
     ann = add_member("ann")
     (inside, outside) = (decimal.text(tenths, 1), decimal.text(tenths + 1, 1))
     filters = ["distance_mi <= {inside}", "distance_mi = {outside}"]
-    for at, filter in filters { _ = save_near(ann, "45.5,-123", filter, name: "{at + 1}") }
+    for at, filter in filters {
+      _ = save_search(ann, filter, name: "{at + 1}", near: "45.5,-123")
+    }
 
     half = (45.5 + (F64(tenths) + 0.5) / 10.0 / 3958.8 * 180.0 / pi) * 1_000_000.0
     middle = half.round().to_int() else panic("that's a latitude")

@@ -1,7 +1,7 @@
 // A search that's edited between two of its pages.
 import server/scenarios { Reply, TestClient }
 import ./helpers {
-  Spot, move_to, save_at, add_member, distances_in, edit_search, harbor_at, ids_in, save_near,
+  Spot, add_member, edit_search, harbor_at, ids_and_distances_in, ids_in, move_to, save_search,
   with_server,
 }
 
@@ -17,8 +17,6 @@ fn page(member: TestClient, sort: Str, after: Str = "", id: Int = 1) -> Reply {
   member.get("/searches/{id}/repeaters?sort={sort}&limit=2&after={after}")
 }
 
-fn shown(reply: Reply) -> (List<Int>, List<Text>) { (ids_in(reply), distances_in(reply)) }
-
 fn says_to_start_again(reply: Reply) -> Bool {
   reply.status() == 400 and reply.text_at("field") == "after" and reply.contains("start again")
 }
@@ -27,20 +25,20 @@ test "once my search has moved, a page by distance has to start again, and any o
   with_server(() => {
     ann = add_member("ann")
     add_entries(ann)
-    _ = save_near(ann, "CN85", "true")
+    _ = save_search(ann, "true", near: "CN85")
     first = page(ann, "distance_mi")
-    expect shown(first) == ([1, 2], ["6.9", "13.8"])
+    expect ids_and_distances_in(first) == ([1, 2], ["6.9", "13.8"])
     (by_distance, by_id) = (first.text_at("next"), page(ann, "id").text_at("next"))
 
     _ = edit_search(ann, `{"name":"New house"}`)
-    expect shown(page(ann, "distance_mi", by_distance)) == ([3], ["62.2"])
+    expect ids_and_distances_in(page(ann, "distance_mi", by_distance)) == ([3], ["62.2"])
 
     _ = edit_search(ann, `{"near":"CN84"}`)
     expect says_to_start_again(page(ann, "distance_mi", by_distance))
     again = page(ann, "distance_mi")
-    expect shown(again) == ([3, 2], ["6.9", "55.3"])
-    expect shown(page(ann, "distance_mi", again.text_at("next"))) == ([1], ["62.2"])
-    expect shown(page(ann, "id", by_id)) == ([3], ["6.9"])
+    expect ids_and_distances_in(again) == ([3, 2], ["6.9", "55.3"])
+    expect ids_and_distances_in(page(ann, "distance_mi", again.text_at("next"))) == ([1], ["62.2"])
+    expect ids_and_distances_in(page(ann, "id", by_id)) == ([3], ["6.9"])
   })
 }
 
@@ -48,13 +46,13 @@ test "retyping my point isn't a move, and moving it back doesn't undo one" {
   with_server(() => {
     ann = add_member("ann")
     add_entries(ann)
-    _ = save_near(ann, "+045.5, -1.23e2", "true")
+    _ = save_search(ann, "true", near: "+045.5, -1.23e2")
     first = page(ann, "distance_mi")
-    expect shown(first) == ([1, 2], ["6.9", "13.8"])
+    expect ids_and_distances_in(first) == ([1, 2], ["6.9", "13.8"])
     next = first.text_at("next")
 
     expect edit_search(ann, `{"near":"CN85"}`).status() == 200
-    expect shown(page(ann, "distance_mi", next)) == ([3], ["62.2"])
+    expect ids_and_distances_in(page(ann, "distance_mi", next)) == ([3], ["62.2"])
 
     for body in [`{"near":"CN84"}`, `{"near":"CN85"}`] {
       expect edit_search(ann, body).status() == 200
@@ -86,7 +84,7 @@ test "wherever a search moves from and to, no page skips or repeats an entry" {
   with_server(() => {
     ann = add_member("ann")
     add_entries(ann)
-    id = save_at(ann, :home)
+    id = save_search(ann, "true", near: Spot.home.near).int_at("id")
     for from in Spot.all.filter(spot => spot != :nowhere) {
       for to in Spot.all {
         move_to(ann, id, from)
@@ -106,7 +104,7 @@ test "nor does it after any edits" (edits: [Meanwhile; 4]) {
   with_server(() => {
     ann = add_member("ann")
     add_entries(ann)
-    id = save_at(ann, :home)
+    id = save_search(ann, "true", near: Spot.home.near).int_at("id")
     firsts = sorts.map(sort => page(ann, sort))
 
     var now = Spot.home, has_moved = false
@@ -130,7 +128,7 @@ test "a page by distance can't go on from another list's, which had another poin
   with_server(() => {
     ann = add_member("ann")
     add_entries(ann)
-    for near in ["CN85", "CN84"] { _ = save_near(ann, near, "true") }
+    for near in ["CN85", "CN84"] { _ = save_search(ann, "true", near: near) }
     for other in [
       page(ann, "distance_mi", id: 2),
       ann.get("/repeaters?near=CN84&sort=distance_mi&limit=2"),
@@ -147,7 +145,7 @@ test "a `next`, and its refusal, are the same for two points that list the same 
     with_server(() => {
       ann = add_member("ann")
       add_entries(ann)
-      _ = save_near(ann, near, "true")
+      _ = save_search(ann, "true", near: near)
       nexts = sorts.map(sort => page(ann, sort).text_at("next"))
       _ = edit_search(ann, `{"near":"CN84"}`)
       seen.add(nexts + [page(ann, sorts[0], nexts[0]).body])

@@ -1,13 +1,10 @@
 // A search that's edited between a change and its alert.
-import json
 import tasks
-import server/scenarios {
-  Reply, TestClient, becomes_true, checkpoint, kill, move_clock, set_peer, wait,
-}
+import server/scenarios { Reply, TestClient, checkpoint, kill, set_peer, wait }
 import server/test_db
 import ./helpers {
-  Spot, add_member, admin, distances_in, move_to, save_at, edit_search, harbor, harbor_at,
-  save_near, save_search, search_lines, send_sql, with_server,
+  Spot, add_member, admin, changes_heard, distances_in, edit_search, finish_jobs, harbor, harbor_at,
+  move_to, save_search, search_lines, send_sql, with_server,
 }
 
 with scenarios
@@ -24,24 +21,12 @@ fn with_alerts_held(f: fn()) {
   send_sql("update repeater_change set made_at = now()")
 }
 
-fn finish_jobs() {
-  expect becomes_true(5m, () => {
-    move_clock(5m)
-    wait(2s)
-    test_db.rows("select id from st_jobs").is_empty()
-  })
-}
-
-fn changes_heard(member: TestClient) -> List<Int> {
-  json.parse(member.get("/alerts").body).at("items").items().map(item => item.at("change_id").int())
-}
-
 test "each change is judged by my search as it was then, however late that is" {
   set_time_limit(2m)
   is_restarted = each(false, true)
   with_server(() => {
     (ann, since) = (add_member("ann"), checkpoint())
-    _ = save_near(ann, "CN85", "distance_mi <= 30")
+    _ = save_search(ann, "distance_mi <= 30", near: "CN85")
     with_alerts_held(() => {
       add_north(ann)
       add_south(ann)
@@ -78,7 +63,7 @@ test "a late or retried email has my search's new name, and the distance at whic
   body = each(`{"name":"Moved","near":"CN84"}`, `{"name":"Moved","filter":"false","near":null}`)
   with_server(() => {
     (ann, since) = (add_member("ann"), checkpoint())
-    _ = save_near(ann, "CN85", "distance_mi <= 30")
+    _ = save_search(ann, "distance_mi <= 30", near: "CN85")
     set_peer("smtp", if is_retried { :status(550) } else { :down })
     add_north(ann)
     wait(3s)
@@ -100,7 +85,7 @@ fn retry_emails() {
 test "a late email says when its distances are from a point that my search no longer has" {
   with_server(() => {
     (ann, bob, since) = (add_member("ann"), add_member("bob"), checkpoint())
-    _ = save_near(ann, "CN85", "distance_mi <= 30")
+    _ = save_search(ann, "distance_mi <= 30", near: "CN85")
     set_peer("smtp", :status(550))
     add_north(bob)
     _ = bob.patch("/repeaters/1", `{"latitude":46.5}`)
@@ -121,7 +106,7 @@ test "a late email says when its distances are from a point that my search no lo
 test "it doesn't say so of a point that's retyped or put back, or of a search that had none" {
   with_server(() => {
     (cy, bob, since) = (add_member("cy"), add_member("bob"), checkpoint())
-    for name in ["Same", "Back", "Gone"] { _ = save_near(cy, "CN85", "true", name) }
+    for name in ["Same", "Back", "Gone"] { _ = save_search(cy, "true", name, near: "CN85") }
     _ = save_search(cy, "true", "None")
     set_peer("smtp", :status(550))
     add_north(bob)
@@ -145,7 +130,7 @@ test "it doesn't say so of a point that's retyped or put back, or of a search th
 test "an unknown distance says so too" {
   with_server(() => {
     (ann, since) = (add_member("ann"), checkpoint())
-    id = save_at(ann, :home)
+    id = save_search(ann, "true", near: Spot.home.near).int_at("id")
     set_peer("smtp", :status(550))
     _ = ann.post("/repeaters", harbor)
     wait(3s)
@@ -169,7 +154,10 @@ fn latest_entry(member: TestClient, search_id: Int) -> Reply {
 test "wherever a search moves from and to, a distance is from its point, or says that it isn't" {
   with_server(() => {
     (ann, since) = (add_member("ann"), checkpoint())
-    moves = Spot.all.flat_map(from => Spot.all.map(to => (save_at(ann, from), from, to)))
+    moves = Spot.all.flat_map(from => {
+      Spot.all.map(to => (save_search(ann, "true", near: from.near).int_at("id"), from, to))
+    })
+
     set_peer("smtp", :status(550))
     add_north(ann)
     wait(3s)
@@ -192,7 +180,7 @@ test "so it is however often the search moves among the changes" (history: Histo
   set_time_limit(5m)
   with_server(() => {
     (ann, since) = (add_member("ann"), checkpoint())
-    id = save_at(ann, :home)
+    id = save_search(ann, "true", near: Spot.home.near).int_at("id")
     set_peer("smtp", :status(550))
     add_north(ann)
 
@@ -214,7 +202,7 @@ test "so it is however often the search moves among the changes" (history: Histo
 test "a change at the same moment as an edit goes wholly by the old search or the new one" {
   with_server(() => {
     (ann, bo, since) = (add_member("ann"), add_member("bo"), checkpoint())
-    _ = save_near(ann, "CN85", "distance_mi <= 30")
+    _ = save_search(ann, "distance_mi <= 30", near: "CN85")
     simulate(only: [], () => {
       _ = tasks.map_index(2, i => if i == 0 {
         add_north(bo)
@@ -236,7 +224,7 @@ test "a change at the same moment as an edit goes wholly by the old search or th
 test "a past point is only kept for an edit that replaces it, and goes with its search or member" {
   with_server(() => {
     (ann, bo) = (add_member("ann"), add_member("bo"))
-    for member in [ann, bo] { _ = save_near(member, "CN85", "distance_mi < 0") }
+    for member in [ann, bo] { _ = save_search(member, "distance_mi < 0", near: "CN85") }
     add_north(ann)
     for body in [`{}`, `{"name":"X"}`, `{"near":"cn85"}`, `{"near":null}`] {
       _ = edit_search(ann, body)

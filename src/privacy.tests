@@ -3,8 +3,8 @@
 import server/scenarios { anonymous, checkpoint, set_peer, wait }
 import server/two_worlds
 import ./helpers {
-  add_member, admin, edit_search, harbor, harbor_at, listing_near, mount_tom, save_near,
-  save_search, with_relay, with_server,
+  add_member, admin, edit_search, harbor, harbor_at, listing_near, mount_tom, save_search,
+  with_relay, with_server,
 }
 
 with scenarios
@@ -54,11 +54,11 @@ test "nobody else can tell where a member's point is" {
     _ = worlds.secretly_either(
       owner: ann,
       outsiders: [bo, anonymous()],
-      () => save_near(ann, "CN85", "distance_mi <= 30"),
-      () => save_near(ann, "41.7, -72.7", "distance_mi <= 30"),
+      () => save_search(ann, "distance_mi <= 30", near: "CN85"),
+      () => save_search(ann, "distance_mi <= 30", near: "41.7, -72.7"),
     )
 
-    _ = save_near(bo, "46,-123", "true")
+    _ = save_search(bo, "true", near: "46,-123")
     _ = bo.post("/repeaters", harbor_at("45.6", "-123"))
     wait(5s)
     worlds.also_get(other_reads)
@@ -71,11 +71,11 @@ test "a point only goes to the database, and a distance from it only in its own 
     (ann, bo, since) = (add_member("ann"), add_member("bo"), checkpoint())
     for near in ["cn85Qx", "41.714775, -72.72726"] {
       for filter in ["true", "distance_mi <", "distance_mi = true", "power = 1"] {
-        _ = save_near(ann, near, filter)
+        _ = save_search(ann, filter, near: near)
         _ = ann.get(listing_near(near, filter, sort: "distance_mi"))
       }
 
-      expect save_near(ann, "{near}x", "true").status() == 400
+      expect save_search(ann, "true", near: "{near}x").status() == 400
       expect ann.get(listing_near("{near}x")).status() == 400
       expect edit_search(ann, "\{\"near\":\"{near}x\"}").status() == 400
       expect edit_search(bo, "\{\"near\":\"{near}\"}").status() == 404
@@ -85,7 +85,7 @@ test "a point only goes to the database, and a distance from it only in its own 
       expect edit_search(ann, body).status() == 200
     }
 
-    _ = save_near(bo, "0,0", "true")
+    _ = save_search(bo, "true", near: "0,0")
     set_peer("smtp", :status(550))
     _ = bo.post("/repeaters", harbor_at("10", "20"))
     wait(3s)
@@ -96,7 +96,7 @@ test "a point only goes to the database, and a distance from it only in its own 
     distances = [1, 2].map(id => ann.get("/searches/{id}/repeaters").json_at("items.0.distance_mi"))
     set_peer("sql", :down)
     expect ann.get(listing_near("cn85Qx")).status() == 503
-    expect save_near(ann, "41.714775, -72.72726", "true").status() == 503
+    expect save_search(ann, "true", near: "41.714775, -72.72726").status() == 503
     expect edit_search(ann, `{"near":"cn85Qx"}`).status() == 503
     wait(5s)
 
@@ -113,7 +113,7 @@ test "a point only goes to the database, and a distance from it only in its own 
 test "an email that's printed to the log, and isn't sent, has no distances" {
   with_relay("log", is_local: each(false, true), () => {
     (ann, since) = (add_member("ann"), checkpoint())
-    _ = save_near(ann, "CN85", "distance_mi > 30")
+    _ = save_search(ann, "distance_mi > 30", near: "CN85")
     _ = ann.post("/repeaters", harbor_at("-45.5", "57"))
     wait(3s)
     expect since.was_logged("- Home") and not since.was_logged("12436.9")

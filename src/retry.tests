@@ -1,9 +1,8 @@
 // Staff can have the emails that failed tried again.
 import json
 import tasks
-import server/scenarios { TestClient, becomes_true, checkpoint, kill, move_clock, set_peer, wait }
-import server/test_db
-import ./helpers { add_member, admin, mount_tom, save_search, send_sql, with_server }
+import server/scenarios { TestClient, checkpoint, kill, move_clock, set_peer, wait }
+import ./helpers { add_member, admin, finish_jobs, mount_tom, save_search, send_sql, with_server }
 
 with scenarios
 
@@ -104,13 +103,7 @@ test "whatever fails during retries, the email is sent once, or is shown as unco
     })
 
     expect retry(admin()) <= 1
-
-    // This skips the waits between tries.
-    expect becomes_true(5m, () => {
-      move_clock(5m)
-      wait(2s)
-      test_db.rows("select id from st_jobs").is_empty()
-    })
+    finish_jobs()
 
     count = since.outgoing_calls("MAIL").size
     expect (deliveries(ann) == ["sent"] and count == 1)

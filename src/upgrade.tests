@@ -1,11 +1,7 @@
 // What was stored before entries had callsigns and positions.
 import sql
-import server/db { Schema }
 import server/scenarios { checkpoint, wait }
-import server/test_db
-import ./database { Migrations }
-import ./helpers { admin, admin_token, edit_search, search_lines, with_token }
-import ./main
+import ./helpers { admin, edit_search, search_lines, with_old_database, with_token }
 
 with scenarios
 
@@ -13,11 +9,6 @@ with scenarios
 const old_step_count = 12
 
 fn with_old_rows(scene: fn()) {
-  settings: [Str] = [
-    "ADMIN_TOKEN={admin_token}",
-    "MAIL_FROM=alerts@example.com",
-    "SMTP={scenarios.mail_relay_address("smtp")}",
-  ]
   inserts: [Sql] = [
     "insert into account (name, email, role) values ('ann', 'ann@example.com', 'member')",
     `insert into saved_search (member_id, name, filter) values (2, 'Old', 'band = "70cm"')`,
@@ -28,13 +19,7 @@ fn with_old_rows(scene: fn()) {
     "insert into repeater_change (after, last_search_id) select to_jsonb(repeater), 1 from repeater",
     "insert into alert (member_id, change_id, search_ids, delivery) values (2, 1, array[1], 'failed')",
   ]
-  test_db.run(
-    main.main,
-    Migrations.steps[..old_step_count],
-    settings: settings,
-    inserts: inserts,
-    scene,
-  )
+  with_old_database(old_step_count, inserts, scene)
 }
 
 test "a stored entry, search and failed alert keep working, with null for what's new" {
