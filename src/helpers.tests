@@ -157,6 +157,11 @@ pub fn changes_heard(member: TestClient) -> List<Int> {
   json.parse(member.get("/alerts").body).at("items").items().map(item => item.at("change_id").int())
 }
 
+// Waits for one of the member's alerts to have that `delivery`.
+pub fn ends_as(member: TestClient, delivery: Str) -> Bool {
+  becomes_true(15m, () => member.get("/alerts").contains("\"delivery\":\"{delivery}\""))
+}
+
 // For each email to the member, the lines that list their searches.
 pub fn search_lines(since: Checkpoint, member: Str) -> List<Text> {
   since.outgoing_calls("MAIL {member}@example.com")
