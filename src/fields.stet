@@ -6,7 +6,7 @@ import sql { Row }
 import server/db_query
 import ./distance { Measured, Miles }
 import ./repeater { Repeater }
-import ./spelling { key_of, respelled }
+import ./spelling { key_of, key_of_typed, respelled }
 
 pub type Field =
   | id
@@ -36,29 +36,9 @@ pub data Keyed is Row {
   callsign_key: Text?,
 }
 
-// This is `spelling.key_of(typed)` in SQL. Under "C", `lower` only changes ASCII letters. The rest
-// are spelled out, since `normalize` and the other collations don't stop at Latin-1. That's slow,
-// so it's skipped for a text that has nothing to respell.
-const key_of_typed: Sql = """
-  btrim(case when typed collate "C" !~ '[\u{a0}À-Þ\u{300}-\u{327}]'
-  then lower(typed collate "C") else
-    replace(replace(replace(replace(replace(replace(replace(replace(replace(
-    replace(replace(replace(replace(replace(replace(replace(replace(replace(
-    replace(replace(replace(replace(replace(replace(replace(replace(replace(
-    translate(lower(typed collate "C"),
-      '\u{a0}ÀÁÂÃÄÅÆÇÈÉÊËÌÍÎÏÐÑÒÓÔÕÖØÙÚÛÜÝÞ', ' àáâãäåæçèéêëìíîïðñòóôõöøùúûüýþ'),
-    'a\u{300}', 'à'), 'e\u{300}', 'è'), 'i\u{300}', 'ì'), 'o\u{300}', 'ò'),
-    'u\u{300}', 'ù'), 'a\u{301}', 'á'), 'e\u{301}', 'é'), 'i\u{301}', 'í'),
-    'o\u{301}', 'ó'), 'u\u{301}', 'ú'), 'y\u{301}', 'ý'), 'a\u{302}', 'â'),
-    'e\u{302}', 'ê'), 'i\u{302}', 'î'), 'o\u{302}', 'ô'), 'u\u{302}', 'û'),
-    'a\u{303}', 'ã'), 'n\u{303}', 'ñ'), 'o\u{303}', 'õ'), 'a\u{308}', 'ä'),
-    'e\u{308}', 'ë'), 'i\u{308}', 'ï'), 'o\u{308}', 'ö'), 'u\u{308}', 'ü'),
-    'y\u{308}', 'ÿ'), 'a\u{30a}', 'å'), 'c\u{327}', 'ç')
-  end)
-  """
-
-// The keys sort in the database's own order, which may put "île" before "north". Only three fields
-// can have more than ASCII. With `offset 0`, those are keyed once, however often they're named.
+// The keys sort in the database's own order, which may put "île" before "north". Four fields are
+// always ASCII, so they need no respelling. With `offset 0`, the other three are keyed once,
+// however often they're named.
 pub fn keyed(entries: sql.Rows<Measured>) -> sql.Rows<Keyed> {
   """
     select *,
@@ -169,12 +149,15 @@ spec fn has_int(record: filters.Record, name: Str, value: Int) -> Bool {
 
 spec fn has_text(record: filters.Record, name: Str, value: Str?) -> Bool {
   match value {
-    some(text) => record.get(name) is some(:text(found)) and found == bare(respelled(text))
+    some(text) =>
+      record.get(name) is some(:text(found)) and found == trimmed_and_lowered(respelled(text))
     none => record.get(name) is some(:null)
   }
 }
 
-spec fn bare(text: Str) -> Text {
+// It's opaque so that the proof of `record_of` needn't look inside the respelled text that it's
+// given. It doesn't call `key_of`, since that's what it checks.
+spec fn trimmed_and_lowered(text: Str) -> Text {
   opaque
 
   text.trim_chars(" ").lower_ascii()

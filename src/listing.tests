@@ -47,7 +47,7 @@ test "a search finds the same entries in SQL as it does in memory" {
       expect listed(ann, text).map(entry => entry.id.value) == ids
       parsed = search.parse(text)
       for entry in entries {
-        expect parsed.filter.matches(fields.record_of(entry)) == ids.has(entry.id.value)
+        expect parsed.keyed_filter.matches(fields.record_of(entry)) == ids.has(entry.id.value)
       }
     }
   })
@@ -95,7 +95,7 @@ test "every comparison that's accepted is decided in memory, as it is in SQL" {
       found = json.parse(reply.body).at("items").decode<List<Repeater>>()
       parsed = search.parse(text)
       for entry in entries {
-        expect (text, parsed.filter.matches(fields.record_of(entry)))
+        expect (text, parsed.keyed_filter.matches(fields.record_of(entry)))
           == (text, some(found.has(entry)))
       }
     }

@@ -20,9 +20,9 @@ spec fn matched(watch: Watch, before: Record?, after: Record) -> Bool {
 
 spec fn passes(wanted: Search, entry: Record, miles: Miles?) -> Bool {
   if wanted.point is none {
-    wanted.filter.matches(entry) == true
+    wanted.keyed_filter.matches(entry) == true
   } else {
-    wanted.filter.matches(fields.with_distance(entry, miles)) == true
+    wanted.keyed_filter.matches(fields.with_distance(entry, miles)) == true
   }
 }
 

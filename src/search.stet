@@ -15,12 +15,12 @@ import ./spelling
 pub type SearchText = Text where 1 <= it.char_count() <= 2_000
 
 pub type Search {
-  pub readonly written: Filter,
-  pub readonly filter: Filter,  // What's run and tested, which has keys for its quoted texts.
+  pub readonly typed_filter: Filter,  // As the member wrote it, which is what's checked.
+  pub readonly keyed_filter: Filter,  // With keys for its quoted texts, which is what's run.
   pub readonly point: Point?,
 }
   // It names nothing but the directory's own fields, and the distance if it has a point.
-  claim @written.paths() is some(paths) and paths.all(path => may_name(path, @point))
+  claim @typed_filter.paths() is some(paths) and paths.all(path => may_name(path, @point))
 
 fn may_name(path: [Text], origin: Point?) -> Bool {
   claim result
@@ -38,11 +38,14 @@ pub fn parse_new(text: Str, origin: Point?) -> Search {
   claim if succeeds {
     any parse(read, given) returned parsed {
       read == text and given == origin and identical(parsed, result)
-    } and any impossible.refuse_values(checked) returned _ { identical(checked, result.written) }
+    }
+      and any impossible.refuse_values(checked) returned _ {
+        identical(checked, result.typed_filter)
+      }
   }
 
   parsed = parse(text, origin)
-  impossible.refuse_values(parsed.written)
+  impossible.refuse_values(parsed.typed_filter)
   parsed
 }
 
@@ -50,7 +53,7 @@ pub fn parse_new(text: Str, origin: Point?) -> Search {
 pub fn parse(text: Str, origin: Point? = none) -> Search {
   claim if succeeds {
     result.point == origin and any filters.parse(read, _) returned filter {
-      read == text and identical(filter, result.written)
+      read == text and identical(filter, result.typed_filter)
     }
   }
 
@@ -61,12 +64,12 @@ fn of_filter(take filter: Filter, origin: Point?) -> Search {
   claim succeeds
     == ((old filter).paths() is some(paths) and paths.all(path => may_name(path, origin)))
   claim if succeeds {
-    identical(result.written, old filter) and result.point == origin
+    identical(result.typed_filter, old filter) and result.point == origin
   }
 
   claim if succeeds {
     any spelling.with_keys(given) returned keyed {
-      identical(given, old filter) and identical(keyed, result.filter)
+      identical(given, old filter) and identical(keyed, result.keyed_filter)
     }
   }
 
@@ -76,7 +79,7 @@ fn of_filter(take filter: Filter, origin: Point?) -> Search {
     fail unknown_field(unknown.join("."))
   }
 
-  Search { filter: spelling.with_keys(filter), written: filter, point: origin }
+  Search { keyed_filter: spelling.with_keys(filter), typed_filter: filter, point: origin }
 }
 
 fn unknown_field(name: Str) -> error.Error {
@@ -91,15 +94,15 @@ fn unknown_field(name: Str) -> error.Error {
 
 // `miles` is how far the entry is from this search's point.
 pub fn Search.matches(self, entry: Record, miles: Miles? = none) -> Bool {
-  if @point is none { return @filter.matches(entry) == true }
-  @filter.matches(fields.with_distance(entry, miles)) == true
+  if @point is none { return @keyed_filter.matches(entry) == true }
+  @keyed_filter.matches(fields.with_distance(entry, miles)) == true
 }
 
 // Fails with 400 if the search compares values of different kinds, or is too large to run.
 pub fn Search.query(self, rows: sql.Rows<Repeaters>, sort: [filters.Sort] = []) -> db_query.Query {
   if @point is none and distance.is_named_in(sort) { fail unknown_field(distance.name) }
 
-  db_query.build("repeaters", @filter, sort, _ => {
+  db_query.build("repeaters", @keyed_filter, sort, _ => {
     db_query.table(
       fields.keyed(distance.to_entries(rows, @point)),
       fields.columns(),
