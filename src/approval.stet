@@ -1,5 +1,6 @@
 // The check of a write against the band plan, and that it leaves no half of a position. Only an
 // Approved can be stored, and only `approve` can make one.
+import error
 import server/row_ids { Id }
 import ./access { Repeaters }
 import ./band_plan { Band, Frequency, Segment }
@@ -13,7 +14,7 @@ pub type Approved {
   claim @input_hz == @details.output_hz + @details.offset_hz
   claim @details.split or is_standard(@details.output_hz, @details.offset_hz)
   claim names_band(@band, @details.output_hz)
-  claim is_in_hertz(@details.output_hz, @input_hz)
+  claim are_at_least_28_mhz(@details.output_hz, @input_hz)
   claim (@details.latitude is none) == (@details.longitude is none)
 
 // The band plan's rule as SPEC.md words it, and the floor that even a split has.
@@ -21,14 +22,14 @@ pub spec fn fits_plan(entry: Repeater) -> Bool {
   entry.input_hz == entry.output_hz + entry.offset_hz
     and (entry.split or is_standard(entry.output_hz, entry.offset_hz))
     and names_band(entry.band, entry.output_hz)
-    and is_in_hertz(entry.output_hz, entry.input_hz)
+    and are_at_least_28_mhz(entry.output_hz, entry.input_hz)
 }
 
 pub spec fn has_both_coordinates_or_neither(entry: Repeater) -> Bool {
   (entry.latitude is none) == (entry.longitude is none)
 }
 
-spec fn is_in_hertz(output_hz: Int, input_hz: Int) -> Bool {
+spec fn are_at_least_28_mhz(output_hz: Int, input_hz: Int) -> Bool {
   output_hz >= 28_000_000 and input_hz >= 28_000_000
 }
 
@@ -47,18 +48,12 @@ spec fn names_band(title: Text?, output_hz: Int) -> Bool {
   }
 }
 
-pub type Refusal =
-  | no_segment
-  | nonstandard_offset(Segment)
-  | impossible_input
-  | too_low
-  | incomplete_position
-
+// Fails with a 422 that says what to correct.
 pub fn approve(take details: Details) -> Approved {
   claim succeeds
     == ((details.latitude is none) == (details.longitude is none)
       and if details.split {
-        is_in_hertz(details.output_hz, details.output_hz + details.offset_hz)
+        are_at_least_28_mhz(details.output_hz, details.output_hz + details.offset_hz)
           and details.output_hz + details.offset_hz <= band_plan.max_hz
       } else {
         is_standard(details.output_hz, details.offset_hz)
@@ -66,21 +61,10 @@ pub fn approve(take details: Details) -> Approved {
 
   claim if succeeds { result.details == details }
 
-  if not details.split {
-    segment = band_plan.segment_of(details.output_hz) else fail Refusal.no_segment
-    if details.offset_hz != segment.offset_hz { fail Refusal.nonstandard_offset(segment) }
-  }
-
-  input_hz = Frequency.of(details.output_hz + details.offset_hz) else fail Refusal.impossible_input
-  if is_too_low(details) { fail Refusal.too_low }
-  if (details.latitude is none) != (details.longitude is none) { fail Refusal.incomplete_position }
+  if refusal_of(details) is some(refusal) { fail refusal.as_error() }
 
   band = band_plan.band_of(details.output_hz).map(found => copy found.title)
-  Approved { details, input_hz, band }
-}
-
-pub fn is_too_low(details: Details) -> Bool {
-  min(details.output_hz, details.output_hz + details.offset_hz) < band_plan.min_hz
+  Approved { input_hz: details.output_hz + details.offset_hz, details, band }
 }
 
 // The row to store.
@@ -103,5 +87,69 @@ pub fn Approved.with_id(self, id: Id<Repeaters>) -> Repeater {
     callsign: @details.callsign,
     latitude: @details.latitude?.rounded,
     longitude: @details.longitude?.rounded,
+  }
+}
+
+// ## Refusals
+
+type Fault =
+  | no_segment
+  | nonstandard_offset(Segment)
+  | impossible_input
+  | frequency_too_low
+  | incomplete_position
+
+// An entry may have several faults. The first gives the reply its code, and the most urgent its
+// sentence.
+data Refusal { first: Fault, most_urgent: Fault }
+
+fn refusal_of(details: Details) -> Refusal? {
+  first = try first_fault(details)
+
+  // Whatever else is wrong with a frequency that low, its unit is the thing to correct.
+  Refusal {
+    first,
+    most_urgent: if has_low_frequency(details) { :frequency_too_low } else { first },
+  }
+}
+
+fn first_fault(details: Details) -> Fault? {
+  if not details.split {
+    segment = band_plan.segment_of(details.output_hz) else return :no_segment
+    if details.offset_hz != segment.offset_hz { return :nonstandard_offset(segment) }
+  }
+
+  if Frequency.of(details.output_hz + details.offset_hz) is none { return :impossible_input }
+  if has_low_frequency(details) { return :frequency_too_low }
+  if (details.latitude is none) != (details.longitude is none) { return :incomplete_position }
+  none
+}
+
+fn has_low_frequency(details: Details) -> Bool {
+  min(details.output_hz, details.output_hz + details.offset_hz) < band_plan.min_hz
+}
+
+fn Refusal.as_error(self) -> error.Error {
+  error.new(422, advice_for(@most_urgent), code: "{code_of(@first)}")
+}
+
+table code_of(fault: Fault) -> Literal {
+  :no_segment            => "no_segment"
+  :nonstandard_offset(_) => "nonstandard_offset"
+  :impossible_input      => "impossible_input"
+  :frequency_too_low     => "frequency_too_low"
+  :incomplete_position   => "incomplete_position"
+}
+
+fn advice_for(fault: Fault) -> error.Sentence {
+  match fault {
+    :frequency_too_low =>
+      "The output or the input is below {band_plan.min_hz}, and frequencies are in hertz."
+    :no_segment =>
+      "No segment of the band plan holds that output. Correct it, or mark the entry split."
+    :nonstandard_offset(segment) =>
+      "The standard offset there is {segment.offset_hz} Hz. Use it, or mark the entry split."
+    :impossible_input => "The output plus the offset isn't a radio frequency."
+    :incomplete_position => "An entry needs both a latitude and a longitude, or neither."
   }
 }

@@ -6,7 +6,7 @@ import server/http { Created, SignedIn }
 import server/owned
 import server/verbs { Verbs }
 import ./access
-import ./approval { Approved, Refusal }
+import ./approval { approve }
 import ./band_plan
 import ./distance { Listed, Measured }
 import ./edits
@@ -62,31 +62,4 @@ fn update(member: SignedIn<Text>, edit tx: Tx, id: Int, patch: http.Patch<Detail
   // An entry from before the limit on low frequencies only has to meet it if it's changed.
   if details == before.details() { return before }
   edits.update(edit tx, member, before, approve(details))
-}
-
-fn approve(details: Details) -> Approved {
-  approval.approve(details) catch refusal {
-    fail error.new(422, advice(details, refusal), code: "{code_of(refusal)}")
-  }
-}
-
-table code_of(refusal: Refusal) -> Literal {
-  :no_segment            => "no_segment"
-  :nonstandard_offset(_) => "nonstandard_offset"
-  :impossible_input      => "impossible_input"
-  :too_low               => "frequency_too_low"
-  :incomplete_position   => "incomplete_position"
-}
-
-fn advice(details: Details, refusal: Refusal) -> error.Sentence {
-  // Whatever else is wrong with a frequency that low, its unit is the first thing to correct.
-  match if approval.is_too_low(details) { Refusal.too_low } else { refusal } {
-    :too_low => "The output or the input is below {band_plan.min_hz}, and frequencies are in hertz."
-    :no_segment =>
-      "No segment of the band plan holds that output. Correct it, or mark the entry split."
-    :nonstandard_offset(segment) =>
-      "The standard offset there is {segment.offset_hz} Hz. Use it, or mark the entry split."
-    :impossible_input => "The output plus the offset isn't a radio frequency."
-    :incomplete_position => "An entry needs both a latitude and a longitude, or neither."
-  }
 }

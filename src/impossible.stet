@@ -30,7 +30,7 @@ fn refuse_value(operand: Operand, comparison: Comparison, value: Value) {
 }
 
 fn objection(field: Field, comparison: Comparison, value: Value) -> Sentence? {
-  if field is :output_hz | :input_hz and is_too_low(value) {
+  if field is :output_hz | :input_hz and is_number_below_min_hz(value) {
     return "is compared with a number below {min_hz}, and frequencies are in hertz"
   }
 
@@ -44,7 +44,7 @@ fn objection(field: Field, comparison: Comparison, value: Value) -> Sentence? {
 }
 
 // A search's numbers are never floats.
-fn is_too_low(value: Value) -> Bool {
+fn is_number_below_min_hz(value: Value) -> Bool {
   match value {
     :int(hz) => hz < min_hz
     :decimal(hz) => hz.compare(Unbounded.of_int(min_hz)) < 0
