@@ -93,9 +93,11 @@ pub fn editable_own_searches(member: SignedIn<Text>) -> sql.Writable<Searches> {
   Searches.writable(member.owner())
 }
 
-// It's 0 if nobody has a search.
+// This is all that a request reads of other members' searches, and main.stet lets it do so only to
+// record a change. It's 0 if nobody has a search.
 pub fn last_search_id(edit tx: Tx) -> Int {
-  row.required(tx.one<Int>("select coalesce(max(id), 0) from {searches_for_job()}"))
+  searches = Searches.whole().shared().read_only()
+  row.required(tx.one<Int>("select coalesce(max(id), 0) from {searches}"))
 }
 
 pub type PastSearches {}
@@ -136,7 +138,7 @@ pub fn alerts_for_staff(staff: Staff<Text>) -> sql.Writable<Alerts, sql.Everyone
 }
 
 // ## Background work
-// These have everyone's rows, with no caller. package.stet lets only the jobs call them.
+// These have everyone's rows, with no caller. main.stet lets only the jobs call them.
 
 pub fn accounts_for_job() -> sql.Rows<Accounts> { Accounts.whole().shared().read_only() }
 

@@ -45,7 +45,7 @@ test "a search finds the same entries in SQL as it does in memory" {
     ]
     for (text, ids) in cases {
       expect listed(ann, text).map(entry => entry.id.value) == ids
-      parsed = search.parse(text)
+      parsed = search.parse(text, origin: none)
       for entry in entries {
         expect parsed.keyed_filter.matches(fields.record_of(entry)) == ids.has(entry.id.value)
       }
@@ -93,7 +93,7 @@ test "every comparison that's accepted is decided in memory, as it is in SQL" {
 
       accepted += 1
       found = json.parse(reply.body).at("items").decode<List<Repeater>>()
-      parsed = search.parse(text)
+      parsed = search.parse(text, origin: none)
       for entry in entries {
         expect (text, parsed.keyed_filter.matches(fields.record_of(entry)))
           == (text, some(found.has(entry)))

@@ -72,15 +72,18 @@ claim never uses OfMember.whole except [
   access.accounts_for_staff,
   access.alerts_for_staff,
   access.Searches.column,
+  access.last_search_id,
   access.searches_for_job,
   access.past_searches_for_job,
   access.alerts_for_job,
   access.accounts_for_job,
 ]
 
-// No request reaches the last four, except to note the last search's id on a change.
+// The last search's id is only noted on a change.
 claim never uses access.last_search_id except [changes.record]
-claim never uses access.searches_for_job except [fan_out.run, delivery.run, access.last_search_id]
+
+// No request reaches the jobs' rows.
+claim never uses access.searches_for_job except [fan_out.run, delivery.run]
 claim never uses access.past_searches_for_job except [fan_out.run, delivery.run]
 claim never uses access.alerts_for_job except [fan_out.run, delivery.run]
 claim never uses access.accounts_for_job except [delivery.run]

@@ -5,12 +5,7 @@ import ./fields
 import ./search { Search }
 
 // A saved search, parsed, and how far the changed entry is from its point.
-pub data Watch {
-  search_id: Int,
-  member_id: Int,
-  search: Search,
-  distances: Distances = Distances {},
-}
+pub data Watch { search_id: Int, member_id: Int, search: Search, distances: Distances }
 
 // `before` is none for an entry that has just been added.
 spec fn matched(watch: Watch, before: Record?, after: Record) -> Bool {

@@ -2,12 +2,17 @@ import ./spelling
 
 fn in_county(county: Str) -> Record { Map.of_pairs([("county", :text(spelling.key_of(county)))]) }
 
+fn watch(search_id: Int, member_id: Int, filter: Str) -> Watch {
+  parsed = search.parse(filter, origin: none)
+  Watch { search_id, member_id, search: parsed, distances: Distances {} }
+}
+
 fn watches() -> List<Watch> {
   [
-    Watch { search_id: 1, member_id: 10, search: search.parse(`county = "North"`) },
-    Watch { search_id: 2, member_id: 20, search: search.parse(`county = "Coast"`) },
-    Watch { search_id: 3, member_id: 10, search: search.parse(`county in ("North", "Coast")`) },
-    Watch { search_id: 4, member_id: 30, search: search.parse(`county = "Valley"`) },
+    watch(search_id: 1, member_id: 10, filter: `county = "North"`),
+    watch(search_id: 2, member_id: 20, filter: `county = "Coast"`),
+    watch(search_id: 3, member_id: 10, filter: `county in ("North", "Coast")`),
+    watch(search_id: 4, member_id: 30, filter: `county = "Valley"`),
   ]
 }
 
@@ -25,6 +30,6 @@ test "an edit concerns the searches that the entry leaves, as well as those that
 }
 
 test "a negated search doesn't match an entry that didn't exist" {
-  not_north = Watch { search_id: 1, member_id: 10, search: search.parse(`county != "North"`) }
+  not_north = watch(search_id: 1, member_id: 10, filter: `county != "North"`)
   expect members_to_alert([not_north], none, in_county("North")).is_empty()
 }

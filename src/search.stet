@@ -50,7 +50,7 @@ pub fn parse_new(text: Str, origin: Point?) -> Search {
 }
 
 // Fails with a 400 that says what's wrong.
-pub fn parse(text: Str, origin: Point? = none) -> Search {
+pub fn parse(text: Str, origin: Point?) -> Search {
   claim if succeeds {
     result.point == origin and any filters.parse(read, _) returned filter {
       read == text and identical(filter, result.typed_filter)
@@ -93,7 +93,7 @@ fn unknown_field(name: Str) -> error.Error {
 }
 
 // `miles` is how far the entry is from this search's point.
-pub fn Search.matches(self, entry: Record, miles: Miles? = none) -> Bool {
+pub fn Search.matches(self, entry: Record, miles: Miles?) -> Bool {
   if @point is none { return @keyed_filter.matches(entry) == true }
   @keyed_filter.matches(fields.with_distance(entry, miles)) == true
 }

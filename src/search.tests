@@ -1,5 +1,5 @@
 fn is_refused_for(text: Str, name: Str) -> Bool {
-  _ = parse(text) catch e { return e.status == 400 and error.field_of(e) == name }
+  _ = parse(text, origin: none) catch e { return e.status == 400 and error.field_of(e) == name }
   false
 }
 
@@ -20,7 +20,7 @@ test "an unknown field is refused wherever it stands" {
 
 expect is_refused_for(`Band = "2m"`, "Band")
 expect is_refused_for(`county.name = "North"`, "county.name")
-expect parse(`^band = "2m"`) fails error.Error { status: 400, .. }
-expect parse(`band =`) fails error.Error { status: 400, .. }
+expect parse(`^band = "2m"`, origin: none) fails error.Error { status: 400, .. }
+expect parse(`band =`, origin: none) fails error.Error { status: 400, .. }
 
-test "every field can be named" { _ = parse("{each(Field.all).name} != null") }
+test "every field can be named" { _ = parse("{each(Field.all).name} != null", origin: none) }

@@ -273,8 +273,8 @@ fn check_search(member: TestClient, entries: [Repeater], left: Side, operator: S
   expected = entries.filter(entry => holds(left, operator, right, entry))
   expect (text, entries_in(member.get(listing(text)))) == (text, expected)
 
-  parsed = search.parse(text)
-  expect (text, entries.filter(entry => parsed.matches(fields.record_of(entry))))
+  parsed = search.parse(text, origin: none)
+  expect (text, entries.filter(entry => parsed.matches(fields.record_of(entry), miles: none)))
     == (text, expected)
 }
 

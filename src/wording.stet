@@ -20,7 +20,7 @@ pub data Matched is Json {
   has_same_point: Bool = true,  // It still has the point that those were measured from.
 }
 
-pub fn body(change: Change, searches: [Matched], hides_distances: Bool = false) -> Text {
+pub fn body(change: Change, searches: [Matched], hides_distances: Bool) -> Text {
   var text = "A repeater was {event(change)} on {time.format_http(change.made_at)}.\n\n"
   for field in Field.all {
     now = shown(field, change.after.value)

@@ -25,37 +25,38 @@ test "the subject has the callsign from after the change, if there is one" {
   named = on_air.replace("}", `,"callsign":"w7abc/R"}`)
   expect subject(change_of(on_air, named)) == "Repeater changed: w7abc/R 146.940 MHz at Mount Tom"
   expect subject(change_of(named, on_air)) == "Repeater changed: 146.940 MHz at Mount Tom"
-  expect body(change_of(named, on_air), []).contains("\nCallsign: none (was w7abc/R)\n")
+  expect body(change_of(named, on_air), [], hides_distances: false)
+    .contains("\nCallsign: none (was w7abc/R)\n")
 }
 
 test "the body has the whole entry, what changed, and the searches that matched" {
   after = on_air.replace(`"88.5"`, "null").replace("on_air", "off_air")
-  expect body(change_of(on_air, after), [Matched { name: "Home" }, Matched { name: "2m FM" }])
-    == """
-      A repeater was taken off the air on Fri, 15 Jan 2027 08:00:00 GMT.
+  searches = [Matched { name: "Home" }, Matched { name: "2m FM" }]
+  expect body(change_of(on_air, after), searches, hides_distances: false) == """
+    A repeater was taken off the air on Fri, 15 Jan 2027 08:00:00 GMT.
 
-      Entry: 7
-      Band: 2m
-      Output: 146.940 MHz
-      Input: 146.340 MHz
-      Offset: -0.600 MHz
-      Split: no
-      Tone: none (was 88.5)
-      Location: Mount Tom
-      County: North
-      Mode: fm
-      Status: off air (was on air)
-      Callsign: none
-      Latitude: none
-      Longitude: none
+    Entry: 7
+    Band: 2m
+    Output: 146.940 MHz
+    Input: 146.340 MHz
+    Offset: -0.600 MHz
+    Split: no
+    Tone: none (was 88.5)
+    Location: Mount Tom
+    County: North
+    Mode: fm
+    Status: off air (was on air)
+    Callsign: none
+    Latitude: none
+    Longitude: none
 
-      It matched these saved searches of yours, before or after the change:
-      - Home
-      - 2m FM
+    It matched these saved searches of yours, before or after the change:
+    - Home
+    - 2m FM
 
-      To stop these emails, delete those searches.
+    To stop these emails, delete those searches.
 
-      """
+    """
 }
 
 test "a distance has the one before it only if an edit altered it" {
