@@ -152,10 +152,6 @@ def an_alert_that_fails_again_is_left_for_the_next_retry():
 
 def main():
     with_emails = "--with-emails" in sys.argv
-    if with_emails:
-        relay = RelayServer(("127.0.0.1", RELAY_PORT), Relay)
-        threading.Thread(target=relay.serve_forever, daemon=True).start()
-
     with running_with_backlog(first):
         bob = first.add_member("bob@example.com")
         first.call(bob, "POST", "/repeaters", ENTRY, 201)
